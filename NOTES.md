@@ -1,0 +1,15 @@
+# Notes
+
+## Open questions
+- **Is the tolerance absolute or relative?** It's taken as relative, since evidence has no natural scale. The estimated remaining evidence is the best live fit times the volume that's left, divided by the evidence that has been added up so far.
+- **Has a run converged if all its live points tie?** Only if the remaining evidence is below tolerance. Otherwise it stops with `:plateau`, because it can't tell a flat top from a flat floor with a peak that no point has hit.
+- **When has a merged run converged?** When each run in it has, by that run's own tolerance. The remaining evidence isn't estimated again for the whole.
+
+## Rules that must always hold
+1. Retired scores never decrease, in one run or in a merge of several.
+2. Each replacement beats the threshold in force.
+3. Tied points retire together, and the volume shrinks as it should for a population that loses them all before any is replaced.
+4. A run reports convergence only when the estimated remaining evidence is below tolerance. Any other stop gives its reason.
+5. The evidence is right to within about its stated error, and the weights of the draws add up to 1.
+6. A merge loses no draw, and never counts a run twice.
+7. A score that isn't a number never gets into a result.
