@@ -1,0 +1,84 @@
+// Turns the retired points of one run, or of several, into the evidence, its error and the weights.
+//
+// This needs only each point's score and the threshold that it was drawn above. A point is live
+// from that threshold until its own score, so the two give the population at every score.
+import ./tally { Score, Tally, impossible }
+
+// The score that a point had to beat. It's none for a point that was drawn from the whole prior.
+pub type Threshold = Score?
+
+pub fn beats(score: Score, threshold: Threshold) -> Bool {
+  threshold is not some(bar) or score > bar
+}
+
+// The points that retired together, because they have the same score.
+pub data Layer {
+  score: Score,
+  count: Int,
+  // How many points were live just before these retired, including these.
+  population: Int,
+  // The log of the share of the prior that beats this score.
+  log_volume: F64,
+  // This layer's share of the evidence.
+  weight: F64,
+}
+
+pub data Weighing { layers: List<Layer>, log_evidence: F64, error: F64 }
+
+// The scores are in the order that they retired. The thresholds may be in any order.
+pub fn weigh(scores: [Score], thresholds: [Threshold]) -> Weighing {
+  require scores.size == thresholds.size
+
+  var layers = find_layers(scores, thresholds), tally = Tally.new(), log_widths = List<F64>()
+  for edit layer in layers {
+    log_widths.push(tally.add_layer(layer.score, layer.count, layer.population))
+    layer.log_volume = tally.log_volume
+  }
+
+  for at, edit layer in layers { layer.weight = tally.share(layer.score, log_widths[at]) }
+
+  error = log_evidence_error(layers, tally)
+  Weighing { layers, log_evidence: tally.log_evidence(), error }
+}
+
+// Groups equal scores and counts their populations. `weigh` fills in the volumes and weights.
+fn find_layers(scores: [Score], thresholds: [Threshold]) -> List<Layer> {
+  bars = thresholds.filter_map(threshold => threshold).sorted()
+  from_prior = thresholds.size - bars.size
+
+  var layers = List<Layer>(), retired = 0
+  for tied in scores.chunks_by(score => score) {
+    score = tied[0]
+    born = from_prior + bars.partition_point(bar => bar < score)
+    population = born - retired
+    layers.push(Layer { score, count: tied.size, population, log_volume: 0.0, weight: 0.0 })
+    retired += tied.size
+  }
+
+  layers
+}
+
+// Returns the standard deviation of the log evidence that comes from not knowing the true volumes.
+//
+// The layers shrink the volume independently, so their variances add. If one leaves more volume
+// than was estimated, the better layers gain in proportion and it loses what they now cover. The
+// usual sqrt(information / population) won't do, since ties and merges vary the population.
+fn log_evidence_error(layers: [Layer], tally: Tally) -> F64 {
+  if tally.log_evidence() == impossible { return F64.infinity() }
+
+  var variance = 0.0, better = 0.0
+  for layer in reverse layers {
+    sensitivity = better - tally.share(layer.score, layer.log_volume)
+    variance += sensitivity * sensitivity * shrinkage_variance(layer)
+    better += layer.weight
+  }
+
+  variance.sqrt()
+}
+
+// The log of the share that the worst of n points leaves has a variance of 1/n^2.
+fn shrinkage_variance(layer: Layer) -> F64 {
+  var total = 0.0
+  for gone in 0..layer.count { total += 1.0 / F64(layer.population - gone).powi(2) }
+  total
+}
