@@ -1,0 +1,94 @@
+// The live points of a run, and the ones that have retired.
+import ./layers { Threshold, beats }
+import ./tally { Score, Tally, impossible }
+
+// The position is the point's uniform numbers, before they're mapped to parameters.
+pub data Point { position: List<F64>, score: Score, threshold: Threshold }
+
+pub type Population {
+  heap: Heap<Point>,
+  pub readonly retired: List<Point>,
+  // The score that a new point has to beat.
+  pub readonly threshold: Threshold,
+  // The best score so far.
+  pub readonly best: Score,
+  pub readonly tally: Tally,
+}
+  // Retired scores never decrease.
+  claim every i in 0..@retired.size, j in 0..i { @retired[j].score <= @retired[i].score }
+  // No live point is as bad as a retired one, so a tie is never split.
+  claim every point in @retired { not beats(point.score, @threshold) }
+  claim every point in @heap.items() { beats(point.score, @threshold) }
+  // Each point beat the threshold that it was drawn above.
+  claim every point in @retired { beats(point.score, point.threshold) }
+  claim every point in @heap.items() { beats(point.score, point.threshold) }
+  claim every point in @heap.items() { point.score <= @best }
+  claim is_heap(@heap.items(), is_worse)
+
+fn is_worse(a: Point, b: Point) -> Bool { a.score < b.score }
+
+pub fn Population.new() -> Population {
+  Population { heap: Heap(), retired: [], threshold: none, best: impossible, tally: Tally.new() }
+}
+
+// Returns the live points, in no useful order.
+pub fn Population.live(self) -> [Point] { @heap.unordered() }
+
+pub fn Population.add(edit self, take position: List<F64>, score: Score) {
+  proved require beats(score, @threshold)
+
+  if score > @best { @best = score }
+  @heap.push(Point { position, score, threshold: @threshold }, is_worse)
+}
+
+// Retires all the points that have the worst score, and makes that score the threshold.
+pub fn Population.retire_worst(edit self) {
+  require not @heap.is_empty()
+
+  // No point is lost, and just those with one score retire.
+  claim @retired.size + @heap.size == old (@retired.size + @heap.size)
+  claim @retired.size > old @retired.size
+  claim every i in old @retired.size..@retired.size { @threshold == @retired[i].score }
+
+  population = @heap.size
+  tied = pop_worst(edit @heap)
+  worst = tied[0].score
+  @tally.add_layer(worst, tied.size, population)
+  @threshold = worst
+  @retired.append(tied)
+}
+
+fn pop_worst(edit heap: Heap<Point>) -> List<Point> {
+  require not heap.is_empty()
+  proved require is_heap(heap.items(), is_worse)
+
+  claim is_heap(heap.items(), is_worse)
+  claim is_permutation(result + heap.items(), old heap.items())
+  claim result.size >= 1 and every point in result { point.score == result[0].score }
+  claim every point in heap.items() { point.score > result[0].score }
+
+  var tied: List<Point> = [heap.pop(is_worse) else panic("the heap isn't empty")]
+  while heap.peek()?.score == tied[0].score {
+    invariant is_heap(heap.items(), is_worse)
+    invariant is_permutation(tied + heap.items(), old heap.items())
+    invariant tied.size >= 1 and every point in tied { point.score == tied[0].score }
+    invariant every point in heap.items() { point.score >= tied[0].score }
+
+    tied.push(heap.pop(is_worse) else panic("the heap isn't empty"))
+  }
+
+  tied
+}
+
+// Returns true if the live points all tie, so that none could start a search for a better one.
+pub fn Population.is_level(self) -> Bool { @heap.peek()?.score == @best }
+
+// Estimates the evidence that's still to come, as a multiple of the retired points' evidence.
+pub fn Population.remaining(self) -> F64 { @tally.remaining(@best) }
+
+// Retires the points that are still live, with no replacements.
+pub fn Population.retire_all(edit self) {
+  claim @heap.is_empty() and @retired.size == old (@retired.size + @heap.size)
+
+  while not @heap.is_empty() { @retire_worst() }
+}
