@@ -1,0 +1,116 @@
+// Finds a new point that beats a threshold, by slice sampling (Neal, 2003) from a live one.
+//
+// Each move draws evenly from the part of a line that beats the threshold. Two kinds alternate:
+// - A move along an axis spans the whole cube, so it can reach any part of it, however few points
+//   are live.
+// - A move along the difference of two other live points follows the size and slant of the region,
+//   so it gets along a narrow ridge, and hops between peaks.
+import random { Rng }
+import ./population { Point }
+import ./tally { Score }
+
+// How many times as long as a difference its window is. A shorter window makes shorter moves, and a
+// longer one takes more calls to shrink.
+const window_size = 3.0
+
+pub data Spot { position: List<F64>, score: Score }
+
+// Returns uniform numbers. None is 0 or 1, which a mapping might send to infinity.
+pub fn random_position(edit rng: Rng, dimensions: Size) -> List<F64> {
+  claim result.size == dimensions and result.all(is_inside)
+
+  var position = List<F64>()
+  while position.size < dimensions {
+    number = rng.float()
+    if is_inside(number) { position.push(number) }
+  }
+
+  position
+}
+
+fn is_inside(number: F64) -> Bool { 0.0 < number < 1.0 }
+
+// Walks from one of the live points, which all beat `bar`. Returns none if the walk ends where it
+// began, since a copy of a live point would pass for a tie.
+pub fn find_better<E>(
+  edit rng: Rng,
+  live: [Point],
+  bar: Score,
+  sweeps: Int,
+  score_at: fn([F64]) -> Score fails E,
+) -> Spot? fails E {
+  require not live.is_empty()
+  proved require every point in live { point.score > bar }
+
+  claim if succeeds and result is some(spot) { spot.score > bar }
+
+  first = rng.below(live.size)
+  start = live[first]
+  var spot = Spot { position: start.position, score: start.score }
+  for _ in 0..sweeps {
+    for axis in 0..start.position.size {
+      move_along(edit rng, edit spot, axis_window(spot.position, axis), bar, score_at)
+      if difference_window(edit rng, live, first) is some(window) {
+        move_along(edit rng, edit spot, window, bar, score_at)
+      }
+    }
+  }
+
+  if spot.position == start.position { none } else { spot }
+}
+
+// The part of a line from `low` to `high` times `direction`, measured from the walker.
+data Window { direction: List<F64>, low: F64, high: F64 }
+
+fn axis_window(position: [F64], axis: Int) -> Window {
+  var direction = List.filled(position.size, 0.0)
+  direction[axis] = 1.0
+  Window { direction, low: -position[axis], high: 1.0 - position[axis] }
+}
+
+// Returns none if there aren't two live points besides `first`, where the walk began. A move is
+// only fair if its window says nothing about where the walker is, so that point is left out, and
+// the window is placed at random.
+fn difference_window(edit rng: Rng, live: [Point], first: Int) -> Window? {
+  others = live.size - 1
+  if others < 2 { return none }
+
+  one = rng.below(others)
+  another = (one + 1 + rng.below(others - 1)) % others
+  from = live[if one < first { one } else { one + 1 }].position
+  to = live[if another < first { another } else { another + 1 }].position
+  low = -window_size * rng.float()
+  direction = List.filled_by(from.size, axis => to[axis] - from[axis])
+  Window { direction, low, high: low + window_size }
+}
+
+// Tries places in the window, and shrinks it toward the walker after each miss. If it shrinks to
+// nothing, the walker stays where it is.
+fn move_along<E>(
+  edit rng: Rng,
+  edit spot: Spot,
+  window: Window,
+  bar: Score,
+  score_at: fn([F64]) -> Score fails E,
+) fails E {
+  claim if old spot.score > bar { spot.score > bar }
+
+  var low = window.low, high = window.high, position = copy spot.position
+  loop {
+    step = low + (high - low) * rng.float()
+    for axis, edit number in position {
+      number = spot.position[axis] + step * window.direction[axis]
+    }
+
+    if position == spot.position { return }
+    if position.all(is_inside) {
+      score = score_at(position)
+      if score > bar {
+        spot = Spot { position, score }
+        return
+      }
+    }
+
+    if step < 0.0 { low = step } else { high = step }
+  }
+}
