@@ -1,0 +1,93 @@
+import nested { BadScore, Settings }
+import ./models { bell, expect_evidence, expect_rules, on_unit_line, small }
+
+test "a run converges as soon as the remaining evidence is below its tolerance" {
+  tolerance = each(1.0, 0.01, 1e-4)
+  run = on_unit_line(Settings { ..small(1), tolerance }, bell)
+  ending = run.endings[0]
+  expect ending.stop == :converged and 0.9 * tolerance < ending.remaining < tolerance
+
+  // Work the estimate out again from the draws, of which the last 100 were live.
+  retired = run.draws[..run.draws.size - 100]
+  var volume = 1.0, evidence = 0.0
+  for draw in retired {
+    evidence += draw.score.exp() * volume * (1.0 - (-0.01).exp())
+    volume *= (-0.01).exp()
+  }
+
+  best = run.draws[run.draws.size - 1].score
+  expect (best.exp() * volume / evidence).is_near(ending.remaining, 1e-9 * tolerance)
+}
+
+test "a flat top is a plateau, and its evidence is counted" {
+  run = on_unit_line(small(1), x => if x < 0.3 { 2.0 } else { nested.impossible })
+  expect run.endings[0].stop == :plateau and not run.is_converged()
+  expect_evidence(run, 2.0 + 0.3.ln())
+}
+
+test "a model with no parameters has its fit as its evidence" {
+  run = nested.sample(small(0), _ => "fixed", _ => -4.5)
+  expect run.endings[0].stop == :plateau
+  expect run.log_evidence == -4.5 and run.error == 0.0
+  expect_rules(run)
+}
+
+test "a run says so if nothing fits" {
+  run = on_unit_line(small(1), _ => nested.impossible)
+  expect run.endings[0].stop == :no_fit and not run.is_converged()
+  expect run.log_evidence == nested.impossible and run.error == F64.infinity()
+  expect_rules(run)
+}
+
+test "a run is stuck if its best point has nothing like it nearby" {
+  var needle: F64? = none
+  run = on_unit_line(small(1), x => {
+    if needle is none { needle = x }
+    if needle == x { 1.0 } else { 0.0 }
+  })
+
+  expect run.endings[0].stop == :stuck and not run.is_converged()
+  expect run.draws.size == 100
+  expect_rules(run)
+}
+
+test "a fit whose average is infinite ends without converging" {
+  run = on_unit_line(Settings { dimensions: 1, seed: 1, population: 20 }, x => {
+    -2.0 * (1.0 - x).ln()
+  })
+
+  expect run.endings[0].stop == :stuck
+  expect_rules(run)
+}
+
+test "a score that isn't a number fails the run, and says where" {
+  bad = each(F64.nan(), F64.infinity())
+
+  // The first points are unlikely to find the narrower range, so a search does.
+  width = each(0.1, 1e-4)
+  _ = on_unit_line(small(1), x => if x.is_near(0.4, width) { bad } else { bell(x) }) catch e {
+    expect e.uniforms[0].is_near(0.4, width) and e.score.bits() == bad.bits()
+    return
+  }
+
+  expect false
+}
+
+expect "{BadScore { uniforms: [0.25], score: F64.nan() }}"
+  == "the score for the uniform numbers [0.25] is NaN"
+
+type Diverged {}
+type OffTable {}
+
+fn solve(x: F64) -> F64 {
+  if x < 0.5 { x } else { fail Diverged {} }
+}
+
+fn look_up(uniforms: [F64]) -> F64 {
+  if uniforms[0] < 0.5 { 0.0 } else { fail OffTable {} }
+}
+
+test "the model's own failures reach its caller" {
+  expect nested.sample(small(1), uniforms => uniforms[0], solve) fails Diverged {}
+  expect nested.sample(small(1), look_up, solve) fails OffTable {}
+}
