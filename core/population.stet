@@ -37,6 +37,8 @@ pub fn Population.live(self) -> [Point] { @heap.unordered() }
 pub fn Population.add(edit self, take position: List<F64>, score: Score) {
   proved require beats(score, @threshold)
 
+  claim @heap.size == old @heap.size + 1
+
   if score > @best { @best = score }
   @heap.push(Point { position, score, threshold: @threshold }, is_worse)
 }

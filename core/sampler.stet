@@ -17,13 +17,20 @@ pub data Settings {
   tolerance: F64 = 0.01,
   // How far each replacement walks. A sweep is two slice moves for each dimension.
   sweeps: Size = 3,
-} where population >= 2 and 0.0 < tolerance < F64.infinity() and sweeps >= 1
+  // The most times that the model may be scored. It has to cover the first population.
+  max_calls: Size? = none,
+}
+  where population >= 2
+    and 0.0 < tolerance < F64.infinity()
+    and sweeps >= 1
+    and (max_calls is not some(most) or most >= population)
 
 pub table Stop | meaning: Str {
   converged    | "converged"
   plateau      | "stopped because all the live points have the same score"
   no_fit       | "stopped because none of the first points fits at all"
   stuck        | "stopped because a search for a better point couldn't move"
+  out_of_calls | "stopped because it reached max_calls"
 }
 
 // How a run ended.
@@ -33,6 +40,8 @@ pub type Ending {
   // The estimate of the remaining evidence at the stop, as a multiple of the evidence so far.
   pub readonly remaining: F64,
   pub readonly tolerance: F64,
+  // How many times the model was scored.
+  pub readonly calls: Int,
 }
   claim if @stop == :converged { @remaining < @tolerance }
 
@@ -43,6 +52,8 @@ BadScore is Shown {
   fn text(self) -> Text { "the score for the uniform numbers {@uniforms} is {@score}" }
 }
 
+type OutOfCalls {}
+
 // Returns the population as it was at the stop, with its last points still live.
 pub fn explore<E>(settings: Settings, score_at: fn([F64]) -> F64 fails E) -> (Population, Ending)
     fails E | BadScore {
@@ -50,14 +61,20 @@ pub fn explore<E>(settings: Settings, score_at: fn([F64]) -> F64 fails E) -> (Po
     result.0.remaining() < settings.tolerance and result.0.live().size == settings.population
   }
 
-  var rng = random.new(settings.seed), population = Population.new()
+  var rng = random.new(settings.seed), population = Population.new(), calls = 0
   stop = advance(edit population, edit rng, settings, position => {
+    // A search that's cut short is dropped, since its point would still be close to its start.
+    if calls == settings.max_calls { fail OutOfCalls {} }
+    calls += 1
     score = score_at(position)
     Score.of(score) else fail BadScore { uniforms: position, score }
-  })
+  }) catch OutOfCalls(_) {
+    Stop.out_of_calls
+  }
 
   remaining = population.remaining()
-  (population, Ending { seed: settings.seed, stop, remaining, tolerance: settings.tolerance })
+  ending = Ending { seed: settings.seed, stop, remaining, tolerance: settings.tolerance, calls }
+  (population, ending)
 }
 
 fn advance<E>(
@@ -66,8 +83,18 @@ fn advance<E>(
   settings: Settings,
   score_at: fn([F64]) -> Score fails E,
 ) -> Stop fails E {
+  proved require population.live().size <= settings.population
+
+  claim if succeeds and result == :converged {
+    population.remaining() < settings.tolerance and population.live().size == settings.population
+  }
+
   loop {
+    invariant population.live().size <= settings.population
+
     while population.live().size < settings.population {
+      invariant population.live().size <= settings.population
+
       spot = next_spot(population, edit rng, settings, score_at) else return :stuck
       population.add(spot.position, spot.score)
     }

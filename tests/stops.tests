@@ -60,6 +60,27 @@ test "a fit whose average is infinite ends without converging" {
   expect_rules(run)
 }
 
+test "a run stops at max_calls exactly, even partway through replacing a tie" {
+  max_calls = each(100, 101, 150, 3000)
+  var calls = 0
+  run = on_unit_line(Settings { ..small(1), max_calls }, x => {
+    calls += 1
+    if x < 0.5 { bell(x) } else { nested.impossible }
+  })
+
+  expect run.endings[0].stop == :out_of_calls and not run.is_converged()
+  expect calls == max_calls and run.endings[0].calls == max_calls
+  expect_evidence(run, 0.0)
+}
+
+test "a run that needs just max_calls converges, and one call fewer doesn't" {
+  free = on_unit_line(small(1), bell)
+  calls = free.endings[0].calls
+  just_enough = on_unit_line(Settings { ..small(1), max_calls: calls }, bell)
+  expect just_enough.is_converged() and just_enough.draws == free.draws
+  expect not on_unit_line(Settings { ..small(1), max_calls: calls - 1 }, bell).is_converged()
+}
+
 test "a score that isn't a number fails the run, and says where" {
   bad = each(F64.nan(), F64.infinity())
 
@@ -90,4 +111,27 @@ fn look_up(uniforms: [F64]) -> F64 {
 test "the model's own failures reach its caller" {
   expect nested.sample(small(1), uniforms => uniforms[0], solve) fails Diverged {}
   expect nested.sample(small(1), look_up, solve) fails OffTable {}
+}
+
+type Few = Int where 0 <= it <= 12
+type Levels = List<F64> where 1 <= it.size <= 8
+
+test "any staircase of scores keeps the rules" (levels: Levels, seed: Int, extra: Few, spare: u8?) {
+  population = 2 + extra
+  max_calls = spare.map(calls => Size(population + calls))
+  run = on_unit_line(Settings { dimensions: 1, seed, population, max_calls }, x => {
+    levels[(x * F64(levels.size)).to_int_clamped(0, levels.size - 1)]
+  }) catch e {
+    expect e.score.is_nan() or e.score == F64.infinity()
+    return
+  }
+
+  expect_rules(run)
+  ending = run.endings[0]
+  expect not ending.remaining.is_nan()
+  expect not run.is_converged() or ending.remaining < 0.01
+
+  // An average is between the least and the most that it's taken over.
+  (worst, best) = (run.draws[0].score, run.draws[run.draws.size - 1].score)
+  expect worst - 1e-9 <= run.log_evidence <= best + 1e-9
 }
