@@ -16,6 +16,7 @@ pub type Stop = sampler.Stop
 pub type Score = tally.Score
 pub type Threshold = layers.Threshold
 pub type BadScore = sampler.BadScore
+pub type MergeError = run.MergeError
 
 // The score of parameters that can't explain the data at all.
 pub const impossible: F64 = tally.impossible
@@ -32,3 +33,7 @@ pub fn sample<P: Owned, E>(
 ) -> Run<P> fails E | BadScore {
   run.sample(settings, prior, score)
 }
+
+// Combines independent runs of one model into one, as if their populations had been pooled. They
+// may differ in population, tolerance and why they stopped, and may be merges themselves.
+pub fn merge<P: Owned + Copy>(runs: [Run<P>]) -> Run<P> fails MergeError { run.merge(runs) }

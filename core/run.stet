@@ -39,6 +39,8 @@ spec fn each_beats_its_threshold<P: Owned>(draws: [Draw<P>]) -> Bool {
 fn weighed<P: Owned>(take draws: List<Draw<P>>, take endings: List<Ending>) -> Run<P> {
   proved require is_in_order(draws), each_beats_its_threshold(draws), not endings.is_empty()
 
+  claim identical(result.endings, old endings) and result.draws.size == old draws.size
+
   weighing = layers.weigh(draws.map(draw => draw.score), draws.map(draw => draw.threshold))
   weights =
     weighing.layers.flat_map(layer => { List.filled(layer.count, layer.weight / F64(layer.count)) })
@@ -74,10 +76,63 @@ pub fn sample<P: Owned, E>(
   weighed(draws, [ending])
 }
 
+pub type MergeError = no_runs | same_seed(Int) | different_dimensions
+
+MergeError is Shown {
+  fn text(self) -> Text {
+    match self {
+      :no_runs => "there are no runs to merge"
+      :same_seed(seed) => "two runs have the seed {seed}, so they aren't independent"
+      :different_dimensions => "the runs differ in dimensions, so they aren't of one model"
+    }
+  }
+}
+
+pub fn merge<P: Owned + Copy>(runs: [Run<P>]) -> Run<P> fails MergeError {
+  claim if succeeds { result.draws.size == runs.sum(run => run.draws.size) }
+  claim if succeeds { identical(result.endings, runs.flat_map(run => run.endings)) }
+  claim if succeeds { seeds_differ(result.endings) }
+
+  endings = runs.flat_map(run => run.endings)
+  check_mergeable(endings)
+  var draws = runs.flat_map(run => run.draws)
+  draws.sort_by(draw => draw.score)
+  weighed(draws, endings)
+}
+
+spec fn seeds_differ(endings: [Ending]) -> Bool {
+  every i in 0..endings.size, j in 0..i { endings[i].settings.seed != endings[j].settings.seed }
+}
+
+// Runs with one seed share their points, which would shrink the error for nothing.
+fn check_mergeable(endings: [Ending]) fails MergeError {
+  claim succeeds
+    == (not endings.is_empty()
+      and seeds_differ(endings)
+      and every ending in endings { ending.settings.dimensions == endings[0].settings.dimensions })
+
+  if endings.is_empty() { fail :no_runs }
+  dimensions = endings[0].settings.dimensions
+  if endings.any(ending => ending.settings.dimensions != dimensions) { fail :different_dimensions }
+
+  var seeds = Set<Int>()
+  for at, ending in endings {
+    invariant every seed: Int {
+      seeds.has(seed) == any i in 0..at { endings[i].settings.seed == seed }
+    }
+
+    invariant seeds_differ(endings[..at])
+
+    seed = ending.settings.seed
+    if seeds.has(seed) { fail :same_seed(seed) }
+    seeds.add(seed)
+  }
+}
+
 // Returns true if every run that this is made of converged. If not, `endings` says why.
 pub fn Run.is_converged(self) -> Bool {
   claim if result {
-    every ending in @endings { ending.remaining < ending.tolerance }
+    every ending in @endings { ending.remaining < ending.settings.tolerance }
   }
 
   @endings.all(ending => ending.stop == :converged)

@@ -35,15 +35,14 @@ pub table Stop | meaning: Str {
 
 // How a run ended.
 pub type Ending {
-  pub readonly seed: Int,
+  pub readonly settings: Settings,
   pub readonly stop: Stop,
   // The estimate of the remaining evidence at the stop, as a multiple of the evidence so far.
   pub readonly remaining: F64,
-  pub readonly tolerance: F64,
   // How many times the model was scored.
   pub readonly calls: Int,
 }
-  claim if @stop == :converged { @remaining < @tolerance }
+  claim if @stop == :converged { @remaining < @settings.tolerance }
 
 // The scoring function gave NaN or positive infinity, for what these uniform numbers map to.
 pub data BadScore { uniforms: List<F64>, score: F64 }
@@ -72,8 +71,7 @@ pub fn explore<E>(settings: Settings, score_at: fn([F64]) -> F64 fails E) -> (Po
     Stop.out_of_calls
   }
 
-  remaining = population.remaining()
-  ending = Ending { seed: settings.seed, stop, remaining, tolerance: settings.tolerance, calls }
+  ending = Ending { settings, stop, remaining: population.remaining(), calls }
   (population, ending)
 }
 

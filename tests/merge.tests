@@ -1,0 +1,72 @@
+import nested { Run, Settings }
+import ./models { bell, expect_evidence, expect_rules, on_unit_line, small }
+
+fn bell_run(seed: Int) -> Run<F64> { on_unit_line(small(1, seed), bell) }
+
+test "four runs merge into one with four times the population and half the error" {
+  runs = List.filled_by(4, bell_run)
+  merged = nested.merge(runs)
+  expect merged.is_converged() and merged.layers[0].population == 400
+  expect (merged.error / runs[0].error).is_near(0.5, 0.05)
+  expect_evidence(merged, 0.0)
+
+  kept = merged.draws.map(draw => draw.parameters).sorted()
+  expect kept == runs.flat_map(run => run.draws.map(draw => draw.parameters)).sorted()
+}
+
+test "merging one run changes nothing" {
+  run = bell_run(1)
+  merged = nested.merge([run])
+  expect merged.draws == run.draws and merged.layers == run.layers
+  expect merged.log_evidence == run.log_evidence and merged.error == run.error
+}
+
+test "a run that stopped early helps as far as it got, and its reason is kept" {
+  early = on_unit_line(Settings { dimensions: 1, seed: 2, population: 30, max_calls: 500 }, bell)
+  merged = nested.merge([bell_run(1), early])
+  expect merged.layers[0].population == 130
+  expect merged.layers[merged.layers.size - 100].population == 100
+  expect merged.endings.map(ending => ending.stop) == [:converged, :out_of_calls]
+  expect not merged.is_converged()
+  expect_evidence(merged, 0.0)
+}
+
+test "runs that found no fit still count against the evidence" {
+  runs = List.filled_by(200, seed => {
+    settings = Settings { dimensions: 1, seed, population: 10 }
+    on_unit_line(settings, x => if x < 0.05 { 0.0 } else { nested.impossible })
+  })
+
+  merged = nested.merge(runs)
+  expect runs.count(run => run.endings[0].stop == :no_fit) > 100
+  expect merged.layers[0].population == 2000 and merged.error < 0.12
+  expect_evidence(merged, 0.05.ln())
+}
+
+test "runs that aren't independent, or aren't of one model, are refused" {
+  (one, two) = (bell_run(1), bell_run(2))
+  expect nested.merge(List<Run<F64>>()) fails :no_runs
+  expect nested.merge([one, two, one]) fails :same_seed(1)
+  expect nested.merge([nested.merge([one, two]), two]) fails :same_seed(2)
+  expect nested.merge([one, on_unit_line(small(2, seed: 3), bell)]) fails :different_dimensions
+}
+
+type Extra = Int where 0 <= it <= 8
+
+test "runs with ties pool their populations, however they're grouped" (extras: [Extra; 3]) {
+  runs = List.filled_by(3, seed => {
+    settings = Settings { dimensions: 1, seed, population: 2 + extras[seed] }
+    on_unit_line(settings, x => if x < 0.2 { nested.impossible } else { (8.0 * x).floor() })
+  })
+
+  merged = nested.merge(runs)
+  expect_rules(merged)
+  expect nested.merge([runs[2], nested.merge([runs[1], runs[0]])]).layers == merged.layers
+
+  // At any score, a run has the population of the next layer that it will retire.
+  for layer in merged.layers {
+    expect layer.population == runs.sum(run => {
+      run.layers.first_where(own => own.score >= layer.score)?.population else 0
+    })
+  }
+}
