@@ -2,6 +2,7 @@
 
 pub module
 
+import ./core/comparison
 import ./core/layers
 import ./core/run
 import ./core/sampler
@@ -17,6 +18,9 @@ pub type Score = tally.Score
 pub type Threshold = layers.Threshold
 pub type BadScore = sampler.BadScore
 pub type MergeError = run.MergeError
+pub type NoFit = run.NoFit
+pub type Comparison = comparison.Comparison
+pub type Unfinished = comparison.Unfinished
 
 // The score of parameters that can't explain the data at all.
 pub const impossible: F64 = tally.impossible
@@ -37,3 +41,9 @@ pub fn sample<P: Owned, E>(
 // Combines independent runs of one model into one, as if their populations had been pooled. They
 // may differ in population, tolerance and why they stopped, and may be merges themselves.
 pub fn merge<P: Owned + Copy>(runs: [Run<P>]) -> Run<P> fails MergeError { run.merge(runs) }
+
+// Says how much better the first model explains the data than the second. It fails unless each has
+// a run that converged or reached a plateau.
+pub fn compare<A: Owned, B: Owned>(first: Run<A>, second: Run<B>) -> Comparison fails Unfinished {
+  comparison.compare(first, second)
+}

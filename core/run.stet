@@ -1,7 +1,7 @@
 // What a run gives back: the evidence, the weighted draws, and why it stopped.
 import ./layers { Layer, Threshold, beats }
-import ./sampler { BadScore, Ending, Settings }
-import ./tally { Score }
+import ./sampler { BadScore, Ending, Settings, Stop }
+import ./tally { Score, impossible }
 
 pub data Draw<P: Owned> {
   parameters: P,
@@ -136,4 +136,41 @@ pub fn Run.is_converged(self) -> Bool {
   }
 
   @endings.all(ending => ending.stop == :converged)
+}
+
+// Every draw was impossible, so there's no posterior.
+pub data NoFit {}
+
+NoFit is Shown {
+  fn text(self) -> Text { "no draw fits the data, so there's nothing to average" }
+}
+
+// Returns the posterior mean of some quantity. `quantity` isn't called for a draw with no weight,
+// so it needn't make sense for impossible parameters.
+pub fn Run.mean(self, quantity: fn(P) -> F64) -> F64 fails NoFit {
+  if @log_evidence == impossible { fail NoFit {} }
+  @draws.sum(draw => if draw.weight > 0.0 { draw.weight * quantity(draw.parameters) } else { 0.0 })
+}
+
+// Returns how many equally weighted draws the weighted ones are worth (Kish's effective size).
+pub fn Run.effective_draws(self) -> F64 {
+  if @log_evidence == impossible { return 0.0 }
+  1.0 / @draws.sum(draw => draw.weight * draw.weight)
+}
+
+// As in "log evidence -3.14 ± 0.08, converged". A merge counts the runs that had each reason.
+pub Run<P: Owned> is Shown {
+  fn text(self) -> Text {
+    var counts = Map<Stop, Int>()
+    for ending in @endings { counts.increment(ending.stop) }
+    reasons = counts.map((stop, count) => {
+      if @endings.size == 1 {
+        "{stop.meaning}"
+      } else {
+        "{count} of {@endings.size} {stop.meaning}"
+      }
+    })
+
+    "log evidence {@log_evidence.to_fixed(2)} ± {@error.to_fixed(2)}, {reasons.join(", ")}"
+  }
 }

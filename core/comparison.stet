@@ -1,0 +1,34 @@
+// Weighs two models against each other.
+import ./run { Run }
+import ./sampler { Stop }
+
+pub data Comparison {
+  // The natural log of the first model's evidence over the second's. Above 0, it favors the first.
+  log_bayes_factor: F64,
+  // Its standard deviation, if the runs had different seeds.
+  error: F64,
+}
+
+// A model's run stopped before it reached the best fits.
+pub data Unfinished { stop: Stop }
+
+Unfinished is Shown {
+  fn text(self) -> Text { "can't compare a run that {@stop.meaning}" }
+}
+
+pub fn compare<A: Owned, B: Owned>(first: Run<A>, second: Run<B>) -> Comparison fails Unfinished {
+  check_finished(first)
+  check_finished(second)
+  Comparison {
+    log_bayes_factor: first.log_evidence - second.log_evidence,
+    error: first.error.hypot(second.error),
+  }
+}
+
+// A run that was cut short can miss nearly all the evidence, and its error doesn't show that. In a
+// merge, one run that got to the top is enough.
+fn check_finished<P: Owned>(run: Run<P>) fails Unfinished {
+  if not run.endings.any(ending => ending.stop is :converged | :plateau) {
+    fail Unfinished { stop: run.endings[0].stop }
+  }
+}

@@ -1,0 +1,61 @@
+import nested { NoFit, Run, Settings, Unfinished }
+import ./models { bell, on_unit_line, small }
+
+// The chance of 30 heads and 10 tails, in some one order.
+fn tosses(heads: F64) -> F64 { 30.0 * heads.ln() + 10.0 * (1.0 - heads).ln() }
+
+fn fair_coin() -> Run<F64> { nested.sample(small(0), _ => 0.5, tosses) }
+fn bent_coin() -> Run<F64> { on_unit_line(small(1, seed: 2), tosses) }
+fn no_fit() -> Run<F64> { on_unit_line(small(1, seed: 3), _ => nested.impossible) }
+
+fn cut_short(seed: Int) -> Run<F64> {
+  on_unit_line(Settings { ..small(1, seed), max_calls: 100 }, tosses)
+}
+
+test "a bent coin is compared with a fair one" {
+  exact = 31.0.ln_gamma() + 11.0.ln_gamma() - 42.0.ln_gamma() - tosses(0.5)
+  bent = bent_coin()
+  comparison = nested.compare(bent, fair_coin())
+  expect comparison.error == bent.error and comparison.error < 0.15
+  expect comparison.log_bayes_factor.is_near(exact, 3.0 * comparison.error)
+  expect nested.compare(fair_coin(), bent).log_bayes_factor == -comparison.log_bayes_factor
+}
+
+test "both models' errors count in a comparison" {
+  (one, two) = (bent_coin(), on_unit_line(small(1), bell))
+  expect nested.compare(one, two).error
+    .powi(2)
+    .is_near(one.error.powi(2) + two.error.powi(2), 1e-15)
+}
+
+test "a run that didn't finish isn't compared, unless it's merged with one that did" {
+  expect nested.compare(cut_short(1), fair_coin()) fails Unfinished { stop: :out_of_calls }
+  expect nested.compare(fair_coin(), no_fit()) fails Unfinished { stop: :no_fit }
+  expect nested.compare(nested.merge([cut_short(1), bent_coin()]), fair_coin()) succeeds
+}
+
+test "a mean is weighted by the posterior" {
+  expect bent_coin().mean(heads => heads).is_near(31.0 / 42.0, 0.015)
+  expect no_fit().mean(heads => heads) fails NoFit {}
+}
+
+test "a mean leaves out impossible parameters" {
+  run = on_unit_line(small(1), x => if x > 0.5 { 0.0 } else { nested.impossible })
+  expect run.mean(x => (x - 0.5).sqrt()).is_near(0.5.sqrt() * 2.0 / 3.0, 0.05)
+}
+
+test "equal weights are worth as many draws as there are" {
+  expect fair_coin().effective_draws().is_near(100.0, 1e-9)
+  expect no_fit().effective_draws() == 0.0
+
+  bent = bent_coin()
+  expect 100.0 < bent.effective_draws() < 0.8 * F64(bent.draws.size)
+}
+
+test "a run is printed with its reason for stopping" {
+  expect "{fair_coin()}"
+    == "log evidence -27.73 ± 0.00, stopped because all the live points have the same score"
+
+  merged = nested.merge([bent_coin(), cut_short(4), cut_short(5)])
+  expect "{merged}".ends_with(", 1 of 3 converged, 2 of 3 stopped because it reached max_calls")
+}
