@@ -15,15 +15,22 @@ pub data Settings {
   // The run has converged once the remaining evidence is estimated at less than this multiple of
   // the evidence so far.
   tolerance: F64 = 0.01,
-  // How far each replacement walks. A sweep is two slice moves for each dimension.
-  sweeps: Size = 3,
+  // How far each replacement walks. A sweep is two slice moves for each dimension. If it's
+  // none, there are 3, or enough for 48 moves if that's more.
+  sweeps: Size? = none,
   // The most times that the model may be scored. It has to cover the first population.
   max_calls: Size? = none,
 }
   where population >= 2
     and 0.0 < tolerance < F64.infinity()
-    and sweeps >= 1
+    and sweeps != 0
     and (max_calls is not some(most) or most >= population)
+
+// Curved ridges and separate peaks take many moves however few the dimensions are. With only 3
+// sweeps, such models in test/calibration.stet scatter a fifth more than their stated errors.
+fn sweep_count(settings: Settings) -> Int {
+  settings.sweeps else max(3, 24.ceil_div(max(settings.dimensions, 1)))
+}
 
 pub table Stop | meaning: Str {
   converged    | "converged"
@@ -114,7 +121,7 @@ fn next_spot<E>(
   claim if succeeds and result is some(spot) { beats(spot.score, population.threshold) }
 
   if population.threshold is some(bar) {
-    return slice.find_better(edit rng, population.live(), bar, settings.sweeps, score_at)
+    return slice.find_better(edit rng, population.live(), bar, sweep_count(settings), score_at)
   }
 
   position = slice.random_position(edit rng, settings.dimensions)

@@ -3,7 +3,7 @@ import math { tau }
 import nested { Run, Settings }
 
 pub fn small(dimensions: Size, seed: Int = 1) -> Settings {
-  Settings { dimensions, seed, population: 100 }
+  Settings { dimensions, seed, population: 100, sweeps: 3 }
 }
 
 pub fn log_normal(x: F64, mean: F64, deviation: F64) -> F64 {
