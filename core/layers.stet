@@ -7,7 +7,7 @@ import ./tally { Score, Tally, impossible }
 // The score that a point had to beat. It's none for a point that was drawn from the whole prior.
 pub type Threshold = Score?
 
-pub fn beats(score: Score, threshold: Threshold) -> Bool {
+pub spec fn beats(score: Score, threshold: Threshold) -> Bool {
   threshold is not some(bar) or score > bar
 }
 

@@ -49,6 +49,7 @@ pub fn Population.retire_worst(edit self) {
 
   // No point is lost, and just those with one score retire.
   claim @retired.size + @heap.size == old (@retired.size + @heap.size)
+  claim is_permutation(@retired + @heap.items(), old (@retired + @heap.items()))
   claim @retired.size > old @retired.size
   claim every i in old @retired.size..@retired.size { @threshold == @retired[i].score }
 
