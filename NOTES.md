@@ -13,3 +13,10 @@
 5. The evidence is right to within about its stated error, and the weights of the draws add up to 1.
 6. A merge loses no draw, and never counts a run twice.
 7. A score that isn't a number never gets into a result.
+
+## Other rules
+- Points tie when their scores are equal as numbers, so 0 and -0 tie, and so do impossible points. Tied draws have equal weights.
+- Convergence is judged only when the population is full. A run that stops while it's replacing points gives that reason, however little evidence remains.
+- A search that `max_calls` cuts short is dropped, though its calls are counted.
+- `prior` is called once more for each draw after the run stops. Those calls don't count toward `max_calls`.
+- A run in which nothing fitted has an infinite error, and `mean` fails with `NoFit`. It can still be merged, and then counts against the evidence.
