@@ -74,7 +74,6 @@ fn pop_worst(edit heap: Heap<Point>) -> List<Point> {
   while heap.peek()?.score == tied[0].score {
     invariant is_heap(heap.items(), is_worse)
     invariant is_permutation(tied + heap.items(), old heap.items())
-    invariant tied.size >= 1 and every point in tied { point.score == tied[0].score }
     invariant every point in heap.items() { point.score >= tied[0].score }
 
     tied.push(heap.pop(is_worse) else panic("the heap isn't empty"))

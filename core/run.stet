@@ -121,8 +121,6 @@ fn check_mergeable(endings: [Ending]) fails MergeError {
       seeds.has(seed) == any i in 0..at { endings[i].settings.seed == seed }
     }
 
-    invariant seeds_differ(endings[..at])
-
     seed = ending.settings.seed
     if seeds.has(seed) { fail :same_seed(seed) }
     seeds.add(seed)

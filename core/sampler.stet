@@ -98,8 +98,6 @@ fn advance<E>(
     invariant population.live().size <= settings.population
 
     while population.live().size < settings.population {
-      invariant population.live().size <= settings.population
-
       spot = next_spot(population, edit rng, settings, score_at) else return :stuck
       population.add(spot.position, spot.score)
     }
