@@ -129,6 +129,7 @@ fn check_mergeable(endings: [Ending]) fails MergeError {
 
 // Returns true if every run that this is made of converged. If not, `endings` says why.
 pub fn Run.is_converged(self) -> Bool {
+  claim result == every ending in @endings { ending.stop == :converged }
   claim if result {
     every ending in @endings { ending.remaining < ending.settings.tolerance }
   }
