@@ -17,12 +17,21 @@ Unfinished is Shown {
 }
 
 pub fn compare<A: Owned, B: Owned>(first: Run<A>, second: Run<B>) -> Comparison fails Unfinished {
+  claim succeeds == (got_to_the_top(first) and got_to_the_top(second))
+  claim if succeeds {
+    identical(result.log_bayes_factor, first.log_evidence - second.log_evidence)
+  }
+
   check_finished(first)
   check_finished(second)
   Comparison {
     log_bayes_factor: first.log_evidence - second.log_evidence,
     error: first.error.hypot(second.error),
   }
+}
+
+spec fn got_to_the_top<P: Owned>(run: Run<P>) -> Bool {
+  any ending in run.endings { ending.stop == :converged or ending.stop == :plateau }
 }
 
 // A run that was cut short can miss nearly all the evidence, and its error doesn't show that. In a

@@ -1,6 +1,6 @@
 // Models whose evidence is known, and the rules that any run has to keep.
 import math { tau }
-import nested { Run, Settings }
+import nested { Run, Settings, Stop }
 
 pub fn small(dimensions: Size, seed: Int = 1) -> Settings {
   Settings { dimensions, seed, population: 100, sweeps: 3 }
@@ -17,6 +17,21 @@ pub fn on_unit_line(settings: Settings, score: fn(F64) -> F64) -> Run<F64> {
 
 // Its evidence is 1.
 pub fn bell(x: F64) -> F64 { log_normal(x, 0.4, 0.02) }
+
+// Returns a run that stopped for the given reason. All but `:no_fit` retire some points first.
+pub fn stopped_by(stop: Stop, seed: Int = 1) -> Run<F64> {
+  settings = Settings { dimensions: 1, seed, population: 20, sweeps: 3 }
+  run = match stop {
+    :converged => on_unit_line(settings, bell)
+    :plateau => on_unit_line(settings, x => min((8.0 * x).floor(), 5.0))
+    :no_fit => on_unit_line(settings, _ => nested.impossible)
+    :stuck => on_unit_line(settings, x => -2.0 * (1.0 - x).ln())
+    :out_of_calls => on_unit_line(Settings { ..settings, max_calls: 300 }, bell)
+  }
+
+  expect run.endings[0].stop == stop
+  run
+}
 
 pub fn expect_evidence<P: Owned>(run: Run<P>, log_evidence: F64) {
   expect run.log_evidence.is_near(log_evidence, 3.0 * run.error)

@@ -1,5 +1,5 @@
-import nested { NoFit, Run, Settings, Unfinished }
-import ./models { bell, on_unit_line, small }
+import nested { NoFit, Run, Settings, Stop, Unfinished }
+import ./models { bell, on_unit_line, small, stopped_by }
 
 // The chance of 30 heads and 10 tails, in some one order.
 fn tosses(heads: F64) -> F64 { 30.0 * heads.ln() + 10.0 * (1.0 - heads).ln() }
@@ -33,6 +33,29 @@ test "a run that didn't finish isn't compared, unless it's merged with one that 
   expect nested.compare(fair_coin(), no_fit()) fails Unfinished { stop: :no_fit }
   expect nested.compare(nested.merge([cut_short(1), bent_coin()]), fair_coin()) succeeds
 }
+
+test "a run is compared just when it converged or reached a plateau, on either side" {
+  stop = each(Stop.all)
+  (run, other) = (stopped_by(stop), stopped_by(:converged, seed: 2))
+  match stop {
+    :converged | :plateau => {
+      expect nested.compare(run, other).log_bayes_factor == run.log_evidence - other.log_evidence
+      expect nested.compare(other, run).log_bayes_factor == other.log_evidence - run.log_evidence
+    }
+    :no_fit | :stuck | :out_of_calls => {
+      expect nested.compare(run, other) fails Unfinished { stop }
+      expect nested.compare(other, run) fails Unfinished { stop }
+    }
+  }
+}
+
+test "merging runs that didn't finish doesn't make one that did" {
+  merged = nested.merge([stopped_by(:stuck), stopped_by(:no_fit, 2), stopped_by(:out_of_calls, 3)])
+  expect nested.compare(merged, fair_coin()) fails Unfinished { stop: :stuck }
+}
+
+expect "{Unfinished { stop: :stuck }}"
+  == "can't compare a run that stopped because a search for a better point couldn't move"
 
 test "a mean is weighted by the posterior" {
   expect bent_coin().mean(heads => heads).is_near(31.0 / 42.0, 0.015)
