@@ -2,6 +2,8 @@
 //
 // This needs only each point's score and the threshold that it was drawn above. A point is live
 // from that threshold until its own score, so the two give the population at every score.
+part proofs/layers
+
 import ./tally { Score, Tally, impossible }
 
 // The score that a point had to beat. It's none for a point that was drawn from the whole prior.
@@ -25,9 +27,37 @@ pub data Layer {
 
 pub data Weighing { layers: List<Layer>, log_evidence: F64, error: F64 }
 
+// There's one layer for each different score, from worst to best, and it has all that score's
+// points.
+pub spec fn are_grouped(layers: [Layer], scores: [Score]) -> Bool {
+  (every i in 0..layers.size, j in 0..i { layers[j].score < layers[i].score })
+    and (every score in scores {
+      any layer in layers { layer.score == score }
+    })
+    and (every layer in layers {
+      0 < layer.count == scores.count(score => score == layer.score)
+    })
+    and layers.sum(layer => layer.count) == scores.size
+}
+
+// The points that were drawn before `score` was reached, less those that had retired by then.
+pub spec fn born_less_retired(score: Score, scores: [Score], thresholds: [Threshold]) -> Int {
+  thresholds.count(threshold => beats(score, threshold)) - scores.count(other => other < score)
+}
+
+pub spec fn never_decrease(scores: [Score]) -> Bool {
+  every i in 0..scores.size, j in 0..i { scores[j] <= scores[i] }
+}
+
 // The scores are in the order that they retired. The thresholds may be in any order.
 pub fn weigh(scores: [Score], thresholds: [Threshold]) -> Weighing {
   require scores.size == thresholds.size
+  proved require never_decrease(scores)
+
+  claim are_grouped(result.layers, scores)
+  claim every layer in result.layers {
+    layer.population == born_less_retired(layer.score, scores, thresholds)
+  }
 
   var layers = find_layers(scores, thresholds), tally = Tally.new(), log_widths = List<F64>()
   for edit layer in layers {
@@ -43,13 +73,45 @@ pub fn weigh(scores: [Score], thresholds: [Threshold]) -> Weighing {
 
 // Groups equal scores and counts their populations. `weigh` fills in the volumes and weights.
 fn find_layers(scores: [Score], thresholds: [Threshold]) -> List<Layer> {
+  proved require never_decrease(scores)
+
+  claim are_grouped(result, scores)
+  claim every layer in result {
+    layer.population == born_less_retired(layer.score, scores, thresholds)
+  }
+
   bars = thresholds.filter_map(threshold => threshold).sorted()
   from_prior = thresholds.size - bars.size
 
   var layers = List<Layer>(), retired = 0
-  for tied in scores.chunks_by(score => score) {
+  ties = scores.chunks_by(score => score)
+  for at, tied in ties {
+    invariant 0 <= retired <= scores.size
+    invariant identical(ties[at..], scores[retired..].chunks_by(score => score))
+    invariant retired == 0 or retired == scores.size or scores[retired - 1] < scores[retired]
+    invariant every layer in layers { retired > 0 and layer.score <= scores[retired - 1] }
+    invariant every i in 0..layers.size, j in 0..i { layers[j].score < layers[i].score }
+    invariant every i in 0..retired {
+      any layer in layers { layer.score == scores[i] }
+    }
+
+    invariant layers.sum(layer => layer.count) == retired
+    invariant every layer in layers {
+      0 < layer.count == scores.count(score => score == layer.score)
+    }
+
+    invariant every layer in layers {
+      layer.population == born_less_retired(layer.score, scores, thresholds)
+    }
+
+    proof next_tie(scores, retired, ties[at..])
     score = tied[0]
     born = from_prior + bars.partition_point(bar => bar < score)
+    prove born == thresholds.count(threshold => beats(score, threshold)) by {
+      count_born(thresholds, score)
+      count_of_range(bars, 0, born - from_prior, bar => bar < score)
+    }
+
     population = born - retired
     layers.push(Layer { score, count: tied.size, population, log_volume: 0.0, weight: 0.0 })
     retired += tied.size

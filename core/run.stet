@@ -1,5 +1,7 @@
 // What a run gives back: the evidence, the weighted draws, and why it stopped.
-import ./layers { Layer, Threshold, beats }
+part proofs/run
+
+import ./layers { Layer, Threshold, are_grouped, beats }
 import ./sampler { BadScore, Ending, Settings, Stop }
 import ./tally { Score, impossible }
 
@@ -27,6 +29,8 @@ pub type Run<P: Owned> {
   claim is_in_order(@draws)
   claim each_beats_its_threshold(@draws)
   claim not @endings.is_empty()
+  claim are_grouped(@layers, @draws.map(draw => draw.score))
+  claim every layer in @layers { layer.population == live_at(layer.score, @draws) }
 
 spec fn is_in_order<P: Owned>(draws: [Draw<P>]) -> Bool {
   every i in 0..draws.size, j in 0..i { draws[j].score <= draws[i].score }
@@ -34,6 +38,16 @@ spec fn is_in_order<P: Owned>(draws: [Draw<P>]) -> Bool {
 
 spec fn each_beats_its_threshold<P: Owned>(draws: [Draw<P>]) -> Bool {
   every draw in draws { beats(draw.score, draw.threshold) }
+}
+
+// How many points were live when `score` was the worst: they had been drawn, and hadn't retired.
+spec fn live_at<P: Owned>(score: Score, draws: [Draw<P>]) -> Int {
+  draws.count(draw => beats(score, draw.threshold) and draw.score >= score)
+}
+
+// All of a draw but its weight, which depends on the other draws.
+spec fn unweighted<P: Owned>(draw: Draw<P>) -> (P, Score, Threshold) {
+  (draw.parameters, draw.score, draw.threshold)
 }
 
 fn weighed<P: Owned>(take draws: List<Draw<P>>, take endings: List<Ending>) -> Run<P> {
@@ -45,7 +59,21 @@ fn weighed<P: Owned>(take draws: List<Draw<P>>, take endings: List<Ending>) -> R
   weights =
     weighing.layers.flat_map(layer => { List.filled(layer.count, layer.weight / F64(layer.count)) })
 
-  for at, edit draw in draws { draw.weight = weights[at] }
+  for at, edit draw in draws {
+    invariant draws.size == old draws.size
+    invariant every i in 0..draws.size {
+      identical(unweighted(draws[i]), unweighted((old draws)[i]))
+    }
+
+    draw.weight = weights[at]
+  }
+
+  prove identical(draws.map(draw => draw.score), (old draws).map(draw => draw.score))
+  prove identical(draws.map(draw => draw.threshold), (old draws).map(draw => draw.threshold))
+  prove every layer in weighing.layers { layer.population == live_at(layer.score, draws) } by {
+    live_is_born_less_retired(layer.score, draws)
+  }
+
   Run {
     log_evidence: weighing.log_evidence,
     error: weighing.error,
