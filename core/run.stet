@@ -54,6 +54,7 @@ fn weighed<P: Owned>(take draws: List<Draw<P>>, take endings: List<Ending>) -> R
   proved require is_in_order(draws), each_beats_its_threshold(draws), not endings.is_empty()
 
   claim identical(result.endings, old endings) and result.draws.size == old draws.size
+  claim identical(result.draws.map(unweighted), (old draws).map(unweighted))
 
   weighing = layers.weigh(draws.map(draw => draw.score), draws.map(draw => draw.threshold))
   weights =
@@ -120,12 +121,40 @@ pub fn merge<P: Owned + Copy>(runs: [Run<P>]) -> Run<P> fails MergeError {
   claim if succeeds { result.draws.size == runs.sum(run => run.draws.size) }
   claim if succeeds { identical(result.endings, runs.flat_map(run => run.endings)) }
   claim if succeeds { seeds_differ(result.endings) }
+  claim succeeds == are_mergeable(runs.flat_map(run => run.endings))
+
+  // It has the very same draws, each as often as its runs had it.
+  claim if succeeds {
+    is_permutation(result.draws.map(unweighted), runs.flat_map(run => run.draws).map(unweighted))
+  }
+
+  // At each score, the runs' populations are pooled.
+  claim if succeeds {
+    every layer in result.layers {
+      layer.population == runs.sum(run => live_at(layer.score, run.draws))
+    }
+  }
 
   endings = runs.flat_map(run => run.endings)
   check_mergeable(endings)
   var draws = runs.flat_map(run => run.draws)
   draws.sort_by(draw => draw.score)
-  weighed(draws, endings)
+  proof permutation_map(draws, runs.flat_map(run => run.draws), unweighted)
+  merged = weighed(draws, endings)
+  prove every layer in merged.layers {
+    layer.population == runs.sum(run => live_at(layer.score, run.draws))
+  } by {
+    live_is_pooled(layer.score, runs)
+    live_ignores_order_and_weights(layer.score, merged.draws, runs.flat_map(run => run.draws))
+  }
+
+  merged
+}
+
+spec fn are_mergeable(endings: [Ending]) -> Bool {
+  not endings.is_empty()
+    and seeds_differ(endings)
+    and every ending in endings { ending.settings.dimensions == endings[0].settings.dimensions }
 }
 
 spec fn seeds_differ(endings: [Ending]) -> Bool {
@@ -134,10 +163,7 @@ spec fn seeds_differ(endings: [Ending]) -> Bool {
 
 // Runs with one seed share their points, which would shrink the error for nothing.
 fn check_mergeable(endings: [Ending]) fails MergeError {
-  claim succeeds
-    == (not endings.is_empty()
-      and seeds_differ(endings)
-      and every ending in endings { ending.settings.dimensions == endings[0].settings.dimensions })
+  claim succeeds == are_mergeable(endings)
 
   if endings.is_empty() { fail :no_runs }
   dimensions = endings[0].settings.dimensions

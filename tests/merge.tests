@@ -1,4 +1,4 @@
-import nested { Run, Settings }
+import nested { MergeError, Run, Settings }
 import ./models { bell, expect_evidence, expect_rules, on_unit_line, small }
 
 fn bell_run(seed: Int) -> Run<F64> { on_unit_line(small(1, seed), bell) }
@@ -50,6 +50,12 @@ test "runs that aren't independent, or aren't of one model, are refused" {
   expect nested.merge([nested.merge([one, two]), two]) fails :same_seed(2)
   expect nested.merge([one, on_unit_line(small(2, seed: 3), bell)]) fails :different_dimensions
 }
+
+expect "{MergeError.no_runs}" == "there are no runs to merge"
+expect "{MergeError.same_seed(7)}" == "two runs have the seed 7, so they aren't independent"
+
+expect "{MergeError.different_dimensions}"
+  == "the runs differ in dimensions, so they aren't of one model"
 
 type Extra = Int where 0 <= it <= 8
 
