@@ -2,6 +2,7 @@
 
 pub module
 
+import ./core/budget
 import ./core/comparison
 import ./core/layers
 import ./core/run
@@ -16,7 +17,7 @@ pub type Ending = sampler.Ending
 pub type Stop = sampler.Stop
 pub type Score = tally.Score
 pub type Threshold = layers.Threshold
-pub type BadScore = sampler.BadScore
+pub type BadScore = budget.BadScore
 pub type MergeError = run.MergeError
 pub type NoFit = run.NoFit
 pub type Comparison = comparison.Comparison

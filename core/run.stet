@@ -1,8 +1,9 @@
 // What a run gives back: the evidence, the weighted draws, and why it stopped.
 part proofs/run
 
+import ./budget { BadScore, model_calls, scores_were_good }
 import ./layers { Layer, Threshold, are_grouped, beats }
-import ./sampler { BadScore, Ending, Settings, Stop }
+import ./sampler { Ending, Settings, Stop }
 import ./tally { Score, impossible }
 
 pub data Draw<P: Owned> {
@@ -89,6 +90,19 @@ pub fn sample<P: Owned, E>(
   prior: fn([F64]) -> P fails E,
   score: fn(P) -> F64 fails E,
 ) -> Run<P> fails E | BadScore {
+  claim if succeeds {
+    result.endings.size == 1 and identical(result.endings[0].settings, settings)
+  }
+
+  // `calls` is a true count, and even a run that fails has kept to `max_calls`.
+  claim if succeeds { result.endings[0].calls == model_calls() } except [prior, score]
+  claim if fails {
+    settings.max_calls is not some(most) or model_calls() <= most
+  } except [prior, score]
+
+  // A bad score or a failure of the model is never passed over.
+  claim if succeeds { scores_were_good() } except [prior, score]
+
   (stopped, ending) = sampler.explore(settings, uniforms => score(prior(uniforms)))
   var population = stopped
   population.retire_all()

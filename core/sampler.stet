@@ -1,9 +1,10 @@
 // The main loop: retire the worst points and replace them, until there's a reason to stop.
 import random { Rng }
+import ./budget { BadScore, Budget, OutOfCalls, model_calls, scores_were_good }
 import ./layers { beats }
 import ./population { Population }
 import ./slice
-import ./tally { Score, impossible }
+import ./tally { impossible }
 
 pub data Settings {
   // How many uniform numbers the mapping takes. It may be 0, for a model with nothing to fit.
@@ -50,15 +51,8 @@ pub type Ending {
   pub readonly calls: Int,
 }
   claim if @stop == :converged { @remaining < @settings.tolerance }
-
-// The scoring function gave NaN or positive infinity, for what these uniform numbers map to.
-pub data BadScore { uniforms: List<F64>, score: F64 }
-
-BadScore is Shown {
-  fn text(self) -> Text { "the score for the uniform numbers {@uniforms} is {@score}" }
-}
-
-type OutOfCalls {}
+  claim @settings.max_calls is not some(most) or @calls <= most
+  claim if @stop == :out_of_calls { @calls == @settings.max_calls }
 
 // Returns the population as it was at the stop, with its last points still live.
 pub fn explore<E>(settings: Settings, score_at: fn([F64]) -> F64 fails E) -> (Population, Ending)
@@ -67,38 +61,50 @@ pub fn explore<E>(settings: Settings, score_at: fn([F64]) -> F64 fails E) -> (Po
     result.0.remaining() < settings.tolerance and result.0.live().size == settings.population
   }
 
-  var rng = random.new(settings.seed), population = Population.new(), calls = 0
-  stop = advance(edit population, edit rng, settings, position => {
-    // A search that's cut short is dropped, since its point would still be close to its start.
-    if calls == settings.max_calls { fail OutOfCalls {} }
-    calls += 1
-    score = score_at(position)
-    Score.of(score) else fail BadScore { uniforms: position, score }
-  }) catch OutOfCalls(_) {
-    Stop.out_of_calls
-  }
+  claim if succeeds { identical(result.1.settings, settings) }
+  claim if succeeds { result.1.calls == model_calls() and scores_were_good() } except [score_at]
+  claim if fails {
+    settings.max_calls is not some(most) or model_calls() <= most
+  } except [score_at]
 
-  ending = Ending { settings, stop, remaining: population.remaining(), calls }
+  var rng = random.new(settings.seed), population = Population.new()
+  var budget = Budget.new(settings.max_calls)
+  stop = advance(edit population, edit rng, edit budget, settings, score_at)
+  ending = Ending { settings, stop, remaining: population.remaining(), calls: budget.calls }
   (population, ending)
 }
 
 fn advance<E>(
   edit population: Population,
   edit rng: Rng,
+  edit budget: Budget,
   settings: Settings,
-  score_at: fn([F64]) -> Score fails E,
-) -> Stop fails E {
+  score_at: fn([F64]) -> F64 fails E,
+) -> Stop fails E | BadScore {
   proved require population.live().size <= settings.population
 
   claim if succeeds and result == :converged {
     population.remaining() < settings.tolerance and population.live().size == settings.population
   }
 
+  claim budget.max_calls == old budget.max_calls
+  claim if succeeds and result == :out_of_calls { budget.calls == budget.max_calls }
+  claim model_calls() == budget.calls - old budget.calls except [score_at]
+  claim if succeeds { scores_were_good() } except [score_at]
+
   loop {
     invariant population.live().size <= settings.population
+    invariant model_calls() == budget.calls - old budget.calls and scores_were_good()
 
     while population.live().size < settings.population {
-      spot = next_spot(population, edit rng, settings, score_at) else return :stuck
+      invariant model_calls() == budget.calls - old budget.calls and scores_were_good()
+
+      // A search that's cut short is dropped, since its point would still be close to its start.
+      found = next_spot(population, edit rng, edit budget, settings, score_at) catch OutOfCalls(_) {
+        return :out_of_calls
+      }
+
+      spot = found else return :stuck
       population.add(spot.position, spot.score)
     }
 
@@ -113,17 +119,28 @@ fn advance<E>(
 fn next_spot<E>(
   population: Population,
   edit rng: Rng,
+  edit budget: Budget,
   settings: Settings,
-  score_at: fn([F64]) -> Score fails E,
-) -> slice.Spot? fails E {
+  score_at: fn([F64]) -> F64 fails E,
+) -> slice.Spot? fails E | BadScore | OutOfCalls {
   claim if succeeds and result is some(spot) { beats(spot.score, population.threshold) }
+  claim budget.max_calls == old budget.max_calls
+  claim if fails OutOfCalls(_) { budget.calls == budget.max_calls }
+  claim model_calls() == budget.calls - old budget.calls except [score_at]
+  claim if succeeds or fails OutOfCalls(_) { scores_were_good() } except [score_at]
 
   if population.threshold is some(bar) {
-    return slice.find_better(edit rng, population.live(), bar, sweep_count(settings), score_at)
+    return slice.find_better(
+      edit rng,
+      population.live(),
+      bar,
+      sweep_count(settings),
+      position => budget.score(position, score_at),
+    )
   }
 
   position = slice.random_position(edit rng, settings.dimensions)
-  score = score_at(position)
+  score = budget.score(position, score_at)
   slice.Spot { position, score }
 }
 

@@ -81,6 +81,41 @@ test "a run that needs just max_calls converges, and one call fewer doesn't" {
   expect not on_unit_line(Settings { ..small(1), max_calls: calls - 1 }, bell).is_converged()
 }
 
+test "a model that samples another has a limit of its own" {
+  inner = Settings { dimensions: 1, seed: 1, population: 2, max_calls: 3 }
+  var calls = 0
+  run = nested.sample(
+    Settings { ..small(1), max_calls: 150 },
+    uniforms => uniforms[0],
+    x => {
+      calls += 1
+      expect on_unit_line(inner, bell).endings[0].stop == :out_of_calls
+      bell(x)
+    },
+  )
+
+  expect run.endings[0].stop == :out_of_calls and run.endings[0].calls == 150 and calls == 150
+}
+
+test "prior is called for each score, and then once for each draw" {
+  var priors = 0, scores = 0
+  run = nested.sample(
+    small(1),
+    uniforms => {
+      priors += 1
+      expect uniforms.size == 1 and 0.0 < uniforms[0] < 1.0
+      uniforms[0]
+    },
+    x => {
+      scores += 1
+      bell(x)
+    },
+  )
+
+  expect run.is_converged() and run.endings[0].calls == scores
+  expect priors == scores + run.draws.size
+}
+
 test "a score that isn't a number fails the run, and says where" {
   bad = each(F64.nan(), F64.infinity())
 
