@@ -18,10 +18,9 @@ pub fn Budget.new(max_calls: Size?) -> Budget { Budget { max_calls, calls: 0 } }
 
 pub fn Budget.score<E>(edit self, position: [F64], score_at: fn([F64]) -> F64 fails E) -> Score
     fails E | BadScore | OutOfCalls {
-  claim @max_calls == old @max_calls
   claim (fails OutOfCalls) == (old @calls == @max_calls)
   claim @calls == old @calls + Int(old @calls != @max_calls)
-  claim model_calls() == @calls - old @calls except [score_at]
+  claim @is_charged_since(old self) except [score_at]
   claim if succeeds or fails OutOfCalls(_) { scores_were_good() } except [score_at]
 
   if @calls == @max_calls { fail OutOfCalls {} }
@@ -36,6 +35,11 @@ fn ask_model<E>(position: [F64], score_at: fn([F64]) -> F64 fails E) -> F64 fail
 }
 
 pub spec fn model_calls() -> Int { ask_model.calls.size }
+
+// Each call of the model has been counted once, and the limit is the same.
+pub spec fn Budget.is_charged_since(self, before: Budget) -> Bool {
+  @calls == before.calls + model_calls() and @max_calls == before.max_calls
+}
 
 // The model hasn't failed, or answered with NaN or positive infinity.
 pub spec fn scores_were_good() -> Bool {

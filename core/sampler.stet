@@ -87,17 +87,16 @@ fn advance<E>(
     population.remaining() < settings.tolerance and population.live().size == settings.population
   }
 
-  claim budget.max_calls == old budget.max_calls
   claim if succeeds and result == :out_of_calls { budget.calls == budget.max_calls }
-  claim model_calls() == budget.calls - old budget.calls except [score_at]
+  claim budget.is_charged_since(old budget) except [score_at]
   claim if succeeds { scores_were_good() } except [score_at]
 
   loop {
     invariant population.live().size <= settings.population
-    invariant model_calls() == budget.calls - old budget.calls and scores_were_good()
+    invariant budget.is_charged_since(old budget) and scores_were_good()
 
     while population.live().size < settings.population {
-      invariant model_calls() == budget.calls - old budget.calls and scores_were_good()
+      invariant budget.is_charged_since(old budget) and scores_were_good()
 
       // A search that's cut short is dropped, since its point would still be close to its start.
       found = next_spot(population, edit rng, edit budget, settings, score_at) catch OutOfCalls(_) {
@@ -124,19 +123,13 @@ fn next_spot<E>(
   score_at: fn([F64]) -> F64 fails E,
 ) -> slice.Spot? fails E | BadScore | OutOfCalls {
   claim if succeeds and result is some(spot) { beats(spot.score, population.threshold) }
-  claim budget.max_calls == old budget.max_calls
   claim if fails OutOfCalls(_) { budget.calls == budget.max_calls }
-  claim model_calls() == budget.calls - old budget.calls except [score_at]
+  claim budget.is_charged_since(old budget) except [score_at]
   claim if succeeds or fails OutOfCalls(_) { scores_were_good() } except [score_at]
 
   if population.threshold is some(bar) {
-    return slice.find_better(
-      edit rng,
-      population.live(),
-      bar,
-      sweep_count(settings),
-      position => budget.score(position, score_at),
-    )
+    sweeps = sweep_count(settings)
+    return slice.find_better(edit rng, edit budget, population.live(), bar, sweeps, score_at)
   }
 
   position = slice.random_position(edit rng, settings.dimensions)

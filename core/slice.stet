@@ -6,6 +6,7 @@
 // - A move along the difference of two other live points follows the size and slant of the region,
 //   so it gets along a narrow ridge, and hops between peaks.
 import random { Rng }
+import ./budget { BadScore, Budget, OutOfCalls, scores_were_good }
 import ./population { Point }
 import ./tally { Score }
 
@@ -34,24 +35,32 @@ fn is_inside(number: F64) -> Bool { 0.0 < number < 1.0 }
 // began, since a copy of a live point would pass for a tie.
 pub fn find_better<E>(
   edit rng: Rng,
+  edit budget: Budget,
   live: [Point],
   bar: Score,
   sweeps: Int,
-  score_at: fn([F64]) -> Score fails E,
-) -> Spot? fails E {
+  score_at: fn([F64]) -> F64 fails E,
+) -> Spot? fails E | BadScore | OutOfCalls {
   require not live.is_empty()
   proved require every point in live { point.score > bar }
 
   claim if succeeds and result is some(spot) { spot.score > bar }
+  claim budget.is_charged_since(old budget) except [score_at]
+  claim if fails OutOfCalls(_) { budget.calls == budget.max_calls }
+  claim if succeeds or fails OutOfCalls(_) { scores_were_good() } except [score_at]
 
   first = rng.below(live.size)
   start = live[first]
   var spot = Spot { position: start.position, score: start.score }
   for _ in 0..sweeps {
+    invariant budget.is_charged_since(old budget) and scores_were_good()
+
     for axis in 0..start.position.size {
-      move_along(edit rng, edit spot, axis_window(spot.position, axis), bar, score_at)
+      invariant budget.is_charged_since(old budget) and scores_were_good()
+
+      move_along(edit rng, edit budget, edit spot, axis_window(spot.position, axis), bar, score_at)
       if difference_window(edit rng, live, first) is some(window) {
-        move_along(edit rng, edit spot, window, bar, score_at)
+        move_along(edit rng, edit budget, edit spot, window, bar, score_at)
       }
     }
   }
@@ -88,15 +97,21 @@ fn difference_window(edit rng: Rng, live: [Point], first: Int) -> Window? {
 // nothing, the walker stays where it is.
 fn move_along<E>(
   edit rng: Rng,
+  edit budget: Budget,
   edit spot: Spot,
   window: Window,
   bar: Score,
-  score_at: fn([F64]) -> Score fails E,
-) fails E {
+  score_at: fn([F64]) -> F64 fails E,
+) fails E | BadScore | OutOfCalls {
   claim if old spot.score > bar { spot.score > bar }
+  claim budget.is_charged_since(old budget) except [score_at]
+  claim if fails OutOfCalls(_) { budget.calls == budget.max_calls }
+  claim if succeeds or fails OutOfCalls(_) { scores_were_good() } except [score_at]
 
   var low = window.low, high = window.high, position = copy spot.position
   loop {
+    invariant budget.is_charged_since(old budget) and scores_were_good()
+
     step = low + (high - low) * rng.float()
     for axis, edit number in position {
       number = spot.position[axis] + step * window.direction[axis]
@@ -104,7 +119,7 @@ fn move_along<E>(
 
     if position == spot.position { return }
     if position.all(is_inside) {
-      score = score_at(position)
+      score = budget.score(position, score_at)
       if score > bar {
         spot = Spot { position, score }
         return

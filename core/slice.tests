@@ -6,9 +6,9 @@ fn points_at(positions: [List<F64>]) -> List<Point> {
 
 // Returns the ends of many walks in a region, which scores 1 where the rest of the cube scores 0.
 fn walks(live: [Point], count: Size, is_in_region: fn([F64]) -> Bool) -> List<List<F64>> {
-  var rng = random.new(1)
+  var rng = random.new(1), budget = Budget.new(none)
   List.filled_by(count, _ => {
-    found = find_better(edit rng, live, 0.0, 3, position => {
+    found = find_better(edit rng, edit budget, live, 0.0, 3, position => {
       expect position.all(number => 0.0 < number < 1.0)
       if is_in_region(position) { 1.0 } else { 0.0 }
     })
@@ -42,9 +42,9 @@ test "walks get along a thin, slanted ridge" {
 }
 
 test "a walk with nowhere to go ends, and finds nothing" {
-  var rng = random.new(1)
+  var rng = random.new(1), budget = Budget.new(none)
   live = points_at([[each(0.5, 1e-300)], [0.6], [0.7]])
-  expect find_better(edit rng, live, 0.0, 3, _ => 0.0) is none
+  expect find_better(edit rng, edit budget, live, 0.0, 3, _ => 0.0) is none
 }
 
 test "a difference is between two points, and neither is where the walk began" (seed: Int) {
