@@ -1,4 +1,6 @@
 // The live points of a run, and the ones that have retired.
+part proofs/population
+
 import ./layers { Threshold, beats }
 import ./tally { Score, Tally, impossible }
 
@@ -24,6 +26,10 @@ pub type Population {
   claim every point in @heap.items() { beats(point.score, point.threshold) }
   claim every point in @heap.items() { point.score <= @best }
   claim is_heap(@heap.items(), is_worse)
+  claim @tally.level == (@threshold else impossible)
+  claim if @threshold is some(bar) {
+    not @retired.is_empty() and bar == @retired[@retired.size - 1].score
+  }
 
 fn is_worse(a: Point, b: Point) -> Bool { a.score < b.score }
 
@@ -51,6 +57,7 @@ pub fn Population.retire_worst(edit self) {
   claim @retired.size + @heap.size == old (@retired.size + @heap.size)
   claim is_permutation(@retired + @heap.items(), old (@retired + @heap.items()))
   claim @retired.size > old @retired.size
+  claim identical(@retired[..old @retired.size], old @retired)
   claim every i in old @retired.size..@retired.size { @threshold == @retired[i].score }
 
   population = @heap.size
@@ -83,14 +90,36 @@ fn pop_worst(edit heap: Heap<Point>) -> List<Point> {
 }
 
 // Returns true if the live points all tie, so that none could start a search for a better one.
-pub fn Population.is_level(self) -> Bool { @heap.peek()?.score == @best }
+pub fn Population.is_level(self) -> Bool {
+  claim if not @heap.is_empty() {
+    result == every point in @heap.items() { point.score == @best }
+  }
+
+  @heap.peek()?.score == @best
+}
 
 // Estimates the evidence that's still to come, as a multiple of the retired points' evidence.
 pub fn Population.remaining(self) -> F64 { @tally.remaining(@best) }
 
+// Says that these are the retired points, and then the live ones in some order.
+pub spec fn Population.ends_as(self, points: [Point]) -> Bool {
+  points.size == @retired.size + @heap.size
+    and identical(points[..@retired.size], @retired)
+    and is_permutation(points[@retired.size..], @heap.items())
+}
+
 // Retires the points that are still live, with no replacements.
 pub fn Population.retire_all(edit self) {
   claim @heap.is_empty() and @retired.size == old (@retired.size + @heap.size)
+  claim (old self).ends_as(@retired)
 
-  while not @heap.is_empty() { @retire_worst() }
+  while not @heap.is_empty() {
+    invariant @retired.size >= old @retired.size
+      and identical(@retired[..old @retired.size], old @retired)
+    invariant is_permutation(@retired + @heap.items(), old (@retired + @heap.items()))
+
+    @retire_worst()
+  }
+
+  proof same_start(@retired, old @retired, old @heap.items())
 }

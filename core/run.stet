@@ -3,7 +3,9 @@ part proofs/run
 
 import ./budget { BadScore, model_calls, scores_were_good }
 import ./layers { Layer, Threshold, are_grouped, beats }
-import ./sampler { Ending, Settings, Stop }
+import ./population { Point }
+import ./rules
+import ./sampler { Ending, Settings, Stop, a_search_was_stuck }
 import ./tally { Score, impossible }
 
 pub data Draw<P: Owned> {
@@ -30,8 +32,10 @@ pub type Run<P: Owned> {
   claim is_in_order(@draws)
   claim each_beats_its_threshold(@draws)
   claim not @endings.is_empty()
-  claim are_grouped(@layers, @draws.map(draw => draw.score))
+  claim are_grouped(@layers, scores_of(@draws))
   claim every layer in @layers { layer.population == live_at(layer.score, @draws) }
+
+spec fn scores_of<P: Owned>(draws: [Draw<P>]) -> [Score] { draws.map(draw => draw.score) }
 
 spec fn is_in_order<P: Owned>(draws: [Draw<P>]) -> Bool {
   every i in 0..draws.size, j in 0..i { draws[j].score <= draws[i].score }
@@ -56,6 +60,7 @@ fn weighed<P: Owned>(take draws: List<Draw<P>>, take endings: List<Ending>) -> R
 
   claim identical(result.endings, old endings) and result.draws.size == old draws.size
   claim identical(result.draws.map(unweighted), (old draws).map(unweighted))
+  claim identical(scores_of(result.draws), scores_of(old draws))
 
   weighing = layers.weigh(draws.map(draw => draw.score), draws.map(draw => draw.threshold))
   weights =
@@ -94,6 +99,16 @@ pub fn sample<P: Owned, E>(
     result.endings.size == 1 and identical(result.endings[0].settings, settings)
   }
 
+  // The reason for stopping is true. Ending's own claims cover `remaining` and `:out_of_calls`.
+  claim if succeeds {
+    rules.shows_its_reason(scores_of(result.draws), result.endings[0])
+  }
+
+  claim if succeeds { (result.endings[0].stop == :stuck) == a_search_was_stuck() } except [
+    prior,
+    score,
+  ]
+
   // `calls` is a true count, and even a run that fails has kept to `max_calls`.
   claim if succeeds { result.endings[0].calls == model_calls() } except [prior, score]
   claim if fails {
@@ -104,19 +119,37 @@ pub fn sample<P: Owned, E>(
   claim if succeeds { scores_were_good() } except [prior, score]
 
   (stopped, ending) = sampler.explore(settings, uniforms => score(prior(uniforms)))
+  spec at_stop = stopped
   var population = stopped
   population.retire_all()
+  proof rules.reason_is_shown(at_stop, population.retired, ending)
+  weighed(draws_at(population.retired, prior), [ending])
+}
+
+fn draws_at<P: Owned, E>(points: [Point], prior: fn([F64]) -> P fails E) -> List<Draw<P>> fails E {
+  claim if succeeds {
+    identical(scores_of(result), points.map(point => point.score))
+  }
+
+  claim if succeeds {
+    result.size == points.size and every i in 0..points.size {
+      identical(result[i].score, points[i].score)
+        and identical(result[i].threshold, points[i].threshold)
+    }
+  }
 
   var draws = List<Draw<P>>()
-  for at, point in population.retired {
-    invariant draws.size == at and each_beats_its_threshold(draws)
-    invariant every i in 0..at { identical(draws[i].score, population.retired[i].score) }
+  for at, point in points {
+    invariant draws.size == at and every i in 0..at {
+      identical(draws[i].score, points[i].score)
+        and identical(draws[i].threshold, points[i].threshold)
+    }
 
     parameters = prior(point.position)
     draws.push(Draw { parameters, score: point.score, threshold: point.threshold, weight: 0.0 })
   }
 
-  weighed(draws, [ending])
+  draws
 }
 
 pub type MergeError = no_runs | same_seed(Int) | different_dimensions

@@ -51,15 +51,33 @@ pub type Ending {
   pub readonly calls: Int,
 }
   claim if @stop == :converged { @remaining < @settings.tolerance }
+  claim if @stop is :plateau | :no_fit { not (@remaining < @settings.tolerance) }
   claim @settings.max_calls is not some(most) or @calls <= most
   claim if @stop == :out_of_calls { @calls == @settings.max_calls }
+
+// Says that a population is as its reason for stopping says.
+pub spec fn bears_out(population: Population, settings: Settings, stop: Stop) -> Bool {
+  live = population.live()
+  is_small = population.remaining() < settings.tolerance
+  match stop {
+    :converged => live.size == settings.population and is_small
+    :plateau => live.size == settings.population
+      and not is_small
+      and every point in live { impossible < point.score == population.best }
+    :no_fit => live.size == settings.population
+      and not is_small
+      and every point in live { point.score == impossible }
+    :stuck | :out_of_calls => live.size < settings.population
+  }
+}
+
+pub spec fn a_search_was_stuck() -> Bool { slice.find_better returned none }
 
 // Returns the population as it was at the stop, with its last points still live.
 pub fn explore<E>(settings: Settings, score_at: fn([F64]) -> F64 fails E) -> (Population, Ending)
     fails E | BadScore {
-  claim if succeeds and result.1.stop == :converged {
-    result.0.remaining() < settings.tolerance and result.0.live().size == settings.population
-  }
+  claim if succeeds { bears_out(result.0, settings, result.1.stop) }
+  claim if succeeds { (result.1.stop == :stuck) == a_search_was_stuck() } except [score_at]
 
   claim if succeeds { identical(result.1.settings, settings) }
   claim if succeeds { result.1.calls == model_calls() and scores_were_good() } except [score_at]
@@ -83,20 +101,26 @@ fn advance<E>(
 ) -> Stop fails E | BadScore {
   proved require population.live().size <= settings.population
 
-  claim if succeeds and result == :converged {
-    population.remaining() < settings.tolerance and population.live().size == settings.population
-  }
+  claim if succeeds { bears_out(population, settings, result) }
+  claim if succeeds { (result == :stuck) == a_search_was_stuck() } except [score_at]
 
   claim if succeeds and result == :out_of_calls { budget.calls == budget.max_calls }
   claim budget.is_charged_since(old budget) except [score_at]
   claim if succeeds { scores_were_good() } except [score_at]
 
+  // It doesn't go on once it has converged.
+  claim before Population.retire_worst(full) {
+    not (full.remaining() < settings.tolerance)
+  } except [score_at]
+
   loop {
     invariant population.live().size <= settings.population
     invariant budget.is_charged_since(old budget) and scores_were_good()
+    invariant not a_search_was_stuck()
 
     while population.live().size < settings.population {
       invariant budget.is_charged_since(old budget) and scores_were_good()
+      invariant not a_search_was_stuck()
 
       // A search that's cut short is dropped, since its point would still be close to its start.
       found = next_spot(population, edit rng, edit budget, settings, score_at) catch OutOfCalls(_) {
@@ -123,6 +147,7 @@ fn next_spot<E>(
   score_at: fn([F64]) -> F64 fails E,
 ) -> slice.Spot? fails E | BadScore | OutOfCalls {
   claim if succeeds and result is some(spot) { beats(spot.score, population.threshold) }
+  claim a_search_was_stuck() == (succeeds and result is none) except [score_at]
   claim if fails OutOfCalls(_) { budget.calls == budget.max_calls }
   claim budget.is_charged_since(old budget) except [score_at]
   claim if succeeds or fails OutOfCalls(_) { scores_were_good() } except [score_at]
