@@ -40,13 +40,17 @@ pub fn Population.new() -> Population {
 // Returns the live points, in no useful order.
 pub fn Population.live(self) -> [Point] { @heap.unordered() }
 
-pub fn Population.add(edit self, take position: List<F64>, score: Score) {
-  proved require beats(score, @threshold)
+pub spec fn Population.points(self) -> [Point] { @retired + @heap.items() }
+
+pub fn Population.add(edit self, take point: Point) {
+  proved require identical(point.threshold, @threshold), beats(point.score, @threshold)
 
   claim @heap.size == old @heap.size + 1
+  claim is_permutation(@points(), (old self).points() + [old point])
+  claim identical(@retired, old @retired) and identical(@threshold, old @threshold)
 
-  if score > @best { @best = score }
-  @heap.push(Point { position, score, threshold: @threshold }, is_worse)
+  if point.score > @best { @best = point.score }
+  @heap.push(point, is_worse)
 }
 
 // Retires all the points that have the worst score, and makes that score the threshold.
@@ -55,7 +59,7 @@ pub fn Population.retire_worst(edit self) {
 
   // No point is lost, and just those with one score retire.
   claim @retired.size + @heap.size == old (@retired.size + @heap.size)
-  claim is_permutation(@retired + @heap.items(), old (@retired + @heap.items()))
+  claim is_permutation(@points(), (old self).points())
   claim @retired.size > old @retired.size
   claim identical(@retired[..old @retired.size], old @retired)
   claim every i in old @retired.size..@retired.size { @threshold == @retired[i].score }
@@ -111,7 +115,7 @@ pub spec fn Population.ends_as(self, points: [Point]) -> Bool {
 // Retires the points that are still live, with no replacements.
 pub fn Population.retire_all(edit self) {
   claim @heap.is_empty() and @retired.size == old (@retired.size + @heap.size)
-  claim (old self).ends_as(@retired)
+  claim (old self).ends_as(@retired) and is_permutation(@retired, (old self).points())
 
   while not @heap.is_empty() {
     invariant @retired.size >= old @retired.size

@@ -1,8 +1,12 @@
 import ./layers
 
+fn Population.add_score(edit self, score: Score) {
+  @add(Point { position: [], score, threshold: @threshold })
+}
+
 fn with_scores(scores: [F64]) -> Population {
   var population = Population.new()
-  for score in scores { population.add([], score) }
+  for score in scores { population.add_score(score) }
   population
 }
 
@@ -48,7 +52,7 @@ test "a population agrees with a plain list, and its thresholds give back its si
   for step in steps {
     match step {
       :add(rise) => {
-        population.add([], floor + F64(rise))
+        population.add_score(floor + F64(rise))
         live.push(floor + F64(rise))
       }
       :retire => if not population.is_level() {

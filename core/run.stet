@@ -5,7 +5,7 @@ import ./budget { BadScore, model_calls, scores_were_good }
 import ./layers { Layer, Threshold, are_grouped, beats }
 import ./population { Point }
 import ./rules
-import ./sampler { Ending, Settings, Stop, a_search_was_stuck }
+import ./sampler { Ending, Settings, Stop, a_search_was_stuck, points_made }
 import ./tally { Score, impossible }
 
 pub data Draw<P: Owned> {
@@ -99,6 +99,14 @@ pub fn sample<P: Owned, E>(
     result.endings.size == 1 and identical(result.endings[0].settings, settings)
   }
 
+  // It returns just the points that it made, each with the threshold that was in force for it.
+  claim if succeeds {
+    is_permutation(
+      result.draws.map(draw => (draw.score, draw.threshold)),
+      points_made().map(point => (point.score, point.threshold)),
+    )
+  } except [prior, score]
+
   // The reason for stopping is true. Ending's own claims cover `remaining` and `:out_of_calls`.
   claim if succeeds {
     rules.shows_its_reason(scores_of(result.draws), result.endings[0])
@@ -123,7 +131,26 @@ pub fn sample<P: Owned, E>(
   var population = stopped
   population.retire_all()
   proof rules.reason_is_shown(at_stop, population.retired, ending)
-  weighed(draws_at(population.retired, prior), [ending])
+  draws = draws_at(population.retired, prior)
+  spec unweighed = draws
+  run = weighed(draws, [ending])
+  prove are_at(run.draws, population.retired) by {
+    weights_move_nothing(run.draws, unweighed, population.retired)
+  }
+
+  prove identical(
+    run.draws.map(draw => (draw.score, draw.threshold)),
+    population.retired.map(point => (point.score, point.threshold)),
+  )
+  proof permutation_map(population.retired, points_made(), point => (point.score, point.threshold))
+  run
+}
+
+spec fn are_at<P: Owned>(draws: [Draw<P>], points: [Point]) -> Bool {
+  draws.size == points.size and every i in 0..points.size {
+    identical(draws[i].score, points[i].score)
+      and identical(draws[i].threshold, points[i].threshold)
+  }
 }
 
 fn draws_at<P: Owned, E>(points: [Point], prior: fn([F64]) -> P fails E) -> List<Draw<P>> fails E {
@@ -131,19 +158,11 @@ fn draws_at<P: Owned, E>(points: [Point], prior: fn([F64]) -> P fails E) -> List
     identical(scores_of(result), points.map(point => point.score))
   }
 
-  claim if succeeds {
-    result.size == points.size and every i in 0..points.size {
-      identical(result[i].score, points[i].score)
-        and identical(result[i].threshold, points[i].threshold)
-    }
-  }
+  claim if succeeds { are_at(result, points) }
 
   var draws = List<Draw<P>>()
   for at, point in points {
-    invariant draws.size == at and every i in 0..at {
-      identical(draws[i].score, points[i].score)
-        and identical(draws[i].threshold, points[i].threshold)
-    }
+    invariant are_at(draws, points[..at])
 
     parameters = prior(point.position)
     draws.push(Draw { parameters, score: point.score, threshold: point.threshold, weight: 0.0 })

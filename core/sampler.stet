@@ -2,7 +2,7 @@
 import random { Rng }
 import ./budget { BadScore, Budget, OutOfCalls, model_calls, scores_were_good }
 import ./layers { beats }
-import ./population { Population }
+import ./population { Point, Population }
 import ./slice
 import ./tally { impossible }
 
@@ -73,12 +73,15 @@ pub spec fn bears_out(population: Population, settings: Settings, stop: Stop) ->
 
 pub spec fn a_search_was_stuck() -> Bool { slice.find_better returned none }
 
+pub spec fn points_made() -> [Point] { next_point.calls.filter_map(call => call.result else none) }
+
 // Returns the population as it was at the stop, with its last points still live.
 pub fn explore<E>(settings: Settings, score_at: fn([F64]) -> F64 fails E) -> (Population, Ending)
     fails E | BadScore {
   claim if succeeds { bears_out(result.0, settings, result.1.stop) }
   claim if succeeds { (result.1.stop == :stuck) == a_search_was_stuck() } except [score_at]
 
+  claim if succeeds { is_permutation(result.0.points(), points_made()) } except [score_at]
   claim if succeeds { identical(result.1.settings, settings) }
   claim if succeeds { result.1.calls == model_calls() and scores_were_good() } except [score_at]
   claim if fails {
@@ -104,6 +107,10 @@ fn advance<E>(
   claim if succeeds { bears_out(population, settings, result) }
   claim if succeeds { (result == :stuck) == a_search_was_stuck() } except [score_at]
 
+  claim if succeeds {
+    is_permutation(population.points(), (old population).points() + points_made())
+  } except [score_at]
+
   claim if succeeds and result == :out_of_calls { budget.calls == budget.max_calls }
   claim budget.is_charged_since(old budget) except [score_at]
   claim if succeeds { scores_were_good() } except [score_at]
@@ -117,18 +124,25 @@ fn advance<E>(
     invariant population.live().size <= settings.population
     invariant budget.is_charged_since(old budget) and scores_were_good()
     invariant not a_search_was_stuck()
+    invariant is_permutation(population.points(), (old population).points() + points_made())
 
     while population.live().size < settings.population {
       invariant budget.is_charged_since(old budget) and scores_were_good()
       invariant not a_search_was_stuck()
+      invariant is_permutation(population.points(), (old population).points() + points_made())
 
       // A search that's cut short is dropped, since its point would still be close to its start.
-      found = next_spot(population, edit rng, edit budget, settings, score_at) catch OutOfCalls(_) {
+      found = next_point(
+        population,
+        edit rng,
+        edit budget,
+        settings,
+        score_at,
+      ) catch OutOfCalls(_) {
         return :out_of_calls
       }
 
-      spot = found else return :stuck
-      population.add(spot.position, spot.score)
+      population.add(found else return :stuck)
     }
 
     // Only a full population is judged, since the few that outlive a large tie say little about the
@@ -139,14 +153,17 @@ fn advance<E>(
 }
 
 // The first points come straight from the prior, and the rest from a search.
-fn next_spot<E>(
+fn next_point<E>(
   population: Population,
   edit rng: Rng,
   edit budget: Budget,
   settings: Settings,
   score_at: fn([F64]) -> F64 fails E,
-) -> slice.Spot? fails E | BadScore | OutOfCalls {
-  claim if succeeds and result is some(spot) { beats(spot.score, population.threshold) }
+) -> Point? fails E | BadScore | OutOfCalls {
+  claim if succeeds and result is some(point) {
+    identical(point.threshold, population.threshold) and beats(point.score, point.threshold)
+  }
+
   claim a_search_was_stuck() == (succeeds and result is none) except [score_at]
   claim if fails OutOfCalls(_) { budget.calls == budget.max_calls }
   claim budget.is_charged_since(old budget) except [score_at]
@@ -154,12 +171,13 @@ fn next_spot<E>(
 
   if population.threshold is some(bar) {
     sweeps = sweep_count(settings)
-    return slice.find_better(edit rng, edit budget, population.live(), bar, sweeps, score_at)
+    spot = try slice.find_better(edit rng, edit budget, population.live(), bar, sweeps, score_at)
+    return Point { position: spot.position, score: spot.score, threshold: bar }
   }
 
   position = slice.random_position(edit rng, settings.dimensions)
   score = budget.score(position, score_at)
-  slice.Spot { position, score }
+  Point { position, score, threshold: none }
 }
 
 fn reason_to_stop(population: Population, tolerance: F64) -> Stop? {
