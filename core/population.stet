@@ -24,12 +24,29 @@ pub type Population {
   // Each point beat the threshold that it was drawn above.
   claim every point in @retired { beats(point.score, point.threshold) }
   claim every point in @heap.items() { beats(point.score, point.threshold) }
+  // The threshold never falls.
+  claim every point in @retired { is_at_most(point.threshold, @threshold) }
+  claim every point in @heap.items() { is_at_most(point.threshold, @threshold) }
   claim every point in @heap.items() { point.score <= @best }
   claim is_heap(@heap.items(), is_worse)
   claim @tally.level == (@threshold else impossible)
   claim if @threshold is some(bar) {
     not @retired.is_empty() and bar == @retired[@retired.size - 1].score
   }
+
+spec fn is_at_most(low: Threshold, high: Threshold) -> Bool {
+  low is not some(bar) or not beats(bar, high)
+}
+
+// How many points were live when `score` was the worst.
+pub spec fn live_at(score: Score, points: [Point]) -> Int {
+  points.count(point => beats(score, point.threshold) and point.score >= score)
+}
+
+// Says that the population had this size each time that points retired.
+pub spec fn Population.was_refilled_to(self, size: Int) -> Bool {
+  every point in @retired { live_at(point.score, @points()) == size }
+}
 
 fn is_worse(a: Point, b: Point) -> Bool { a.score < b.score }
 
@@ -48,6 +65,9 @@ pub fn Population.add(edit self, take point: Point) {
   claim @heap.size == old @heap.size + 1
   claim is_permutation(@points(), (old self).points() + [old point])
   claim identical(@retired, old @retired) and identical(@threshold, old @threshold)
+  claim every earlier in @retired {
+    live_at(earlier.score, @points()) == live_at(earlier.score, (old self).points())
+  }
 
   if point.score > @best { @best = point.score }
   @heap.push(point, is_worse)
@@ -63,6 +83,7 @@ pub fn Population.retire_worst(edit self) {
   claim @retired.size > old @retired.size
   claim identical(@retired[..old @retired.size], old @retired)
   claim every i in old @retired.size..@retired.size { @threshold == @retired[i].score }
+  claim if (old self).was_refilled_to(old @heap.size) { @was_refilled_to(old @heap.size) }
 
   population = @heap.size
   tied = pop_worst(edit @heap)
@@ -70,6 +91,16 @@ pub fn Population.retire_worst(edit self) {
   @tally.add_layer(worst, tied.size, population)
   @threshold = worst
   @retired.append(tied)
+  prove is_permutation(@points(), (old self).points())
+  prove every point in @retired {
+    live_at(point.score, @points()) == live_at(point.score, (old self).points())
+  }
+
+  prove every i in old @retired.size..@retired.size {
+    live_at(@retired[i].score, (old self).points()) == population
+  } by {
+    only_live_ones_count(old self, @retired[i].score)
+  }
 }
 
 fn pop_worst(edit heap: Heap<Point>) -> List<Point> {

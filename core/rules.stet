@@ -1,11 +1,33 @@
-// What `sample` claims of a single run, in terms of the scores that it returns. They're in order,
-// so they end with those of the points that were live at the stop.
+// What `sample` claims of a single run, in terms of the draws that it returns.
 part proofs/rules
 
+import ./layers { Threshold, beats }
 import ./population { Point, Population }
+import ./run { Draw, Run, are_at, scores_of }
 import ./sampler { Ending, Stop, bears_out }
 import ./tally { Score, impossible }
 
+// What a draw keeps of its point, apart from the parameters that the position maps to.
+pub spec fn point_marks(point: Point) -> (Score, Threshold) { (point.score, point.threshold) }
+
+pub spec fn draw_marks<P: Owned>(draw: Draw<P>) -> (Score, Threshold) {
+  (draw.score, draw.threshold)
+}
+
+// What `explore` says of the population that it returns.
+pub spec fn is_explored(stopped: Population, ending: Ending) -> Bool {
+  bears_out(stopped, ending.settings, ending.stop)
+    and stopped.was_refilled_to(ending.settings.population)
+}
+
+// The population is full whenever points retire, until too few are left to fill it.
+pub spec fn shrinks_only_at_the_end<P: Owned>(run: Run<P>, size: Int) -> Bool {
+  every layer in run.layers {
+    layer.population == min(size, run.draws.count(draw => draw.score >= layer.score))
+  }
+}
+
+// The scores are in order, so they end with those of the points that were live at the stop.
 pub spec fn shows_its_reason(scores: [Score], ending: Ending) -> Bool {
   retired = scores.size - ending.settings.population
   match ending.stop {

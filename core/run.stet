@@ -3,7 +3,7 @@ part proofs/run
 
 import ./budget { BadScore, model_calls, scores_were_good }
 import ./layers { Layer, Threshold, are_grouped, beats }
-import ./population { Point }
+import ./population { Point, Population }
 import ./rules
 import ./sampler { Ending, Settings, Stop, a_search_was_stuck, points_made }
 import ./tally { Score, impossible }
@@ -35,7 +35,7 @@ pub type Run<P: Owned> {
   claim are_grouped(@layers, scores_of(@draws))
   claim every layer in @layers { layer.population == live_at(layer.score, @draws) }
 
-spec fn scores_of<P: Owned>(draws: [Draw<P>]) -> [Score] { draws.map(draw => draw.score) }
+pub spec fn scores_of<P: Owned>(draws: [Draw<P>]) -> [Score] { draws.map(draw => draw.score) }
 
 spec fn is_in_order<P: Owned>(draws: [Draw<P>]) -> Bool {
   every i in 0..draws.size, j in 0..i { draws[j].score <= draws[i].score }
@@ -46,7 +46,7 @@ spec fn each_beats_its_threshold<P: Owned>(draws: [Draw<P>]) -> Bool {
 }
 
 // How many points were live when `score` was the worst: they had been drawn, and hadn't retired.
-spec fn live_at<P: Owned>(score: Score, draws: [Draw<P>]) -> Int {
+pub spec fn live_at<P: Owned>(score: Score, draws: [Draw<P>]) -> Int {
   draws.count(draw => beats(score, draw.threshold) and draw.score >= score)
 }
 
@@ -101,11 +101,10 @@ pub fn sample<P: Owned, E>(
 
   // It returns just the points that it made, each with the threshold that was in force for it.
   claim if succeeds {
-    is_permutation(
-      result.draws.map(draw => (draw.score, draw.threshold)),
-      points_made().map(point => (point.score, point.threshold)),
-    )
+    is_permutation(result.draws.map(rules.draw_marks), points_made().map(rules.point_marks))
   } except [prior, score]
+
+  claim if succeeds { rules.shrinks_only_at_the_end(result, settings.population) }
 
   // The reason for stopping is true. Ending's own claims cover `remaining` and `:out_of_calls`.
   claim if succeeds {
@@ -127,26 +126,38 @@ pub fn sample<P: Owned, E>(
   claim if succeeds { scores_were_good() } except [prior, score]
 
   (stopped, ending) = sampler.explore(settings, uniforms => score(prior(uniforms)))
-  spec at_stop = stopped
-  var population = stopped
+  proof permutation_map(stopped.points(), points_made(), rules.point_marks)
+  finish(stopped, ending, prior)
+}
+
+// Retires the points that were live at the stop, and weighs them with the rest.
+fn finish<P: Owned, E>(
+  take population: Population,
+  take ending: Ending,
+  prior: fn([F64]) -> P fails E,
+) -> Run<P> fails E {
+  spec stopped = old population
+  spec size = (old ending).settings.population
+  spec is_explored = rules.is_explored(stopped, old ending)
+
+  claim if succeeds { identical(result.endings, [old ending]) }
+  claim if succeeds {
+    is_permutation(result.draws.map(rules.draw_marks), stopped.points().map(rules.point_marks))
+  }
+
+  claim if succeeds and is_explored { rules.shrinks_only_at_the_end(result, size) }
+  claim if succeeds and is_explored { rules.shows_its_reason(scores_of(result.draws), old ending) }
+
   population.retire_all()
-  proof rules.reason_is_shown(at_stop, population.retired, ending)
   draws = draws_at(population.retired, prior)
   spec unweighed = draws
   run = weighed(draws, [ending])
-  prove are_at(run.draws, population.retired) by {
-    weights_move_nothing(run.draws, unweighed, population.retired)
-  }
-
-  prove identical(
-    run.draws.map(draw => (draw.score, draw.threshold)),
-    population.retired.map(point => (point.score, point.threshold)),
-  )
-  proof permutation_map(population.retired, points_made(), point => (point.score, point.threshold))
+  proof weights_move_nothing(run.draws, unweighed, population.retired)
+  proof rules.follow_from_the_points(run, stopped, population.retired, old ending)
   run
 }
 
-spec fn are_at<P: Owned>(draws: [Draw<P>], points: [Point]) -> Bool {
+pub spec fn are_at<P: Owned>(draws: [Draw<P>], points: [Point]) -> Bool {
   draws.size == points.size and every i in 0..points.size {
     identical(draws[i].score, points[i].score)
       and identical(draws[i].threshold, points[i].threshold)

@@ -82,6 +82,7 @@ pub fn explore<E>(settings: Settings, score_at: fn([F64]) -> F64 fails E) -> (Po
   claim if succeeds { (result.1.stop == :stuck) == a_search_was_stuck() } except [score_at]
 
   claim if succeeds { is_permutation(result.0.points(), points_made()) } except [score_at]
+  claim if succeeds { result.0.was_refilled_to(settings.population) }
   claim if succeeds { identical(result.1.settings, settings) }
   claim if succeeds { result.1.calls == model_calls() and scores_were_good() } except [score_at]
   claim if fails {
@@ -111,6 +112,10 @@ fn advance<E>(
     is_permutation(population.points(), (old population).points() + points_made())
   } except [score_at]
 
+  claim if succeeds and (old population).retired.is_empty() {
+    population.was_refilled_to(settings.population)
+  }
+
   claim if succeeds and result == :out_of_calls { budget.calls == budget.max_calls }
   claim budget.is_charged_since(old budget) except [score_at]
   claim if succeeds { scores_were_good() } except [score_at]
@@ -124,11 +129,19 @@ fn advance<E>(
     invariant population.live().size <= settings.population
     invariant budget.is_charged_since(old budget) and scores_were_good()
     invariant not a_search_was_stuck()
+    invariant if (old population).retired.is_empty() {
+      population.was_refilled_to(settings.population)
+    }
+
     invariant is_permutation(population.points(), (old population).points() + points_made())
 
     while population.live().size < settings.population {
       invariant budget.is_charged_since(old budget) and scores_were_good()
       invariant not a_search_was_stuck()
+      invariant if (old population).retired.is_empty() {
+        population.was_refilled_to(settings.population)
+      }
+
       invariant is_permutation(population.points(), (old population).points() + points_made())
 
       // A search that's cut short is dropped, since its point would still be close to its start.

@@ -9,3 +9,17 @@ proof fn same_start(all: [Point], start: [Point], rest: [Point]) {
 
   prove identical(all, start + all[start.size..])
 }
+
+// Above the threshold, every live point has been drawn, and no retired one counts.
+pub proof fn only_live_ones_count(population: Population, score: Score) {
+  require beats(score, population.threshold)
+
+  spec live = population.live().count(point => point.score >= score)
+
+  claim live_at(score, population.points()) == live
+  claim population.points().count(point => point.score >= score) == live
+
+  prove live_at(score, population.retired) == 0
+  prove population.retired.count(point => point.score >= score) == 0
+  prove live_at(score, population.live()) == live
+}

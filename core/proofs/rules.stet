@@ -1,9 +1,84 @@
 part of rules
 
 // `points` are those of `stopped`, once the live ones have retired too.
-pub proof fn reason_is_shown(stopped: Population, points: [Point], ending: Ending) {
+pub proof fn follow_from_the_points<P: Owned>(
+  run: Run<P>,
+  stopped: Population,
+  points: [Point],
+  ending: Ending,
+) {
+  require are_at(run.draws, points),
+    stopped.ends_as(points),
+    is_permutation(points, stopped.points())
+
+  spec size = ending.settings.population
+
+  claim is_permutation(run.draws.map(draw_marks), stopped.points().map(point_marks))
+  claim if is_explored(stopped, ending) {
+    shrinks_only_at_the_end(run, size) and shows_its_reason(scores_of(run.draws), ending)
+  }
+
+  prove identical(run.draws.map(draw_marks), points.map(point_marks))
+  prove identical(scores_of(run.draws), points.map(point => point.score))
+  permutation_map(points, stopped.points(), point_marks)
+  if is_explored(stopped, ending) {
+    reason_is_shown(stopped, points, ending)
+    prove every layer in run.layers {
+      layer.population == min(size, run.draws.count(draw => draw.score >= layer.score))
+    } by {
+      counts_are_the_points(run.draws, points, layer.score)
+      prove any draw in run.draws { draw.score == layer.score }
+      population_only_shrinks_at_the_end(stopped, points, size, layer.score)
+    }
+  }
+}
+
+proof fn reason_is_shown(stopped: Population, points: [Point], ending: Ending) {
   require bears_out(stopped, ending.settings, ending.stop)
   require stopped.ends_as(points)
 
   claim shows_its_reason(points.map(point => point.score), ending)
+}
+
+proof fn population_only_shrinks_at_the_end(
+  stopped: Population,
+  points: [Point],
+  size: Int,
+  score: Score,
+) {
+  require is_permutation(points, stopped.points())
+  require stopped.was_refilled_to(size), stopped.live().size <= size
+  require any point in points { point.score == score }
+
+  claim population.live_at(score, points) == min(size, points.count(point => point.score >= score))
+
+  prove population.live_at(score, points) == population.live_at(score, stopped.points())
+  prove points.count(point => point.score >= score)
+    == stopped.points().count(point => point.score >= score)
+
+  if beats(score, stopped.threshold) {
+    population.only_live_ones_count(stopped, score)
+  } else {
+    prove any point in stopped.retired { point.score == score }
+    prove every point in stopped.retired {
+      if point.score == score {
+        population.live_at(score, stopped.points())
+          == population.live_at(point.score, stopped.points())
+      }
+    }
+
+    prove population.live_at(score, points) == size
+    prove population.live_at(score, points) <= points.count(point => point.score >= score)
+  }
+}
+
+proof fn counts_are_the_points<P: Owned>(draws: [Draw<P>], points: [Point], score: Score) {
+  require are_at(draws, points)
+
+  claim run.live_at(score, draws) == population.live_at(score, points)
+  claim draws.count(draw => draw.score >= score) == points.count(point => point.score >= score)
+
+  if draws.size > 0 {
+    counts_are_the_points(draws[..draws.size - 1], points[..draws.size - 1], score)
+  }
 }
