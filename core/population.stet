@@ -2,7 +2,7 @@
 part proofs/population
 
 import ./layers { Threshold, beats }
-import ./tally { Score, Tally, impossible }
+import ./tally { Score, Tally, impossible, tally_of }
 
 // The position is the point's uniform numbers, before they're mapped to parameters.
 pub data Point { position: List<F64>, score: Score, threshold: Threshold }
@@ -28,6 +28,8 @@ pub type Population {
   claim every point in @retired { is_at_most(point.threshold, @threshold) }
   claim every point in @heap.items() { is_at_most(point.threshold, @threshold) }
   claim every point in @heap.items() { point.score <= @best }
+  claim every point in @retired { point.score <= @best }
+  claim @best == impossible or any point in @retired + @heap.items() { point.score == @best }
   claim is_heap(@heap.items(), is_worse)
   claim @tally.level == (@threshold else impossible)
   claim if @threshold is some(bar) {
@@ -43,9 +45,10 @@ pub spec fn live_at(score: Score, points: [Point]) -> Int {
   points.count(point => beats(score, point.threshold) and point.score >= score)
 }
 
-// Says that the population had this size each time that points retired.
-pub spec fn Population.was_refilled_to(self, size: Int) -> Bool {
-  every point in @retired { live_at(point.score, @points()) == size }
+// Says that the population had this size each time that points retired, and was tallied so.
+pub spec fn Population.was_refilled_to(self, size: Size) -> Bool {
+  identical(@tally, tally_of(@retired.map(point => point.score), size))
+    and every point in @retired { live_at(point.score, @points()) == size }
 }
 
 fn is_worse(a: Point, b: Point) -> Bool { a.score < b.score }
@@ -65,6 +68,7 @@ pub fn Population.add(edit self, take point: Point) {
   claim @heap.size == old @heap.size + 1
   claim is_permutation(@points(), (old self).points() + [old point])
   claim identical(@retired, old @retired) and identical(@threshold, old @threshold)
+  claim identical(@tally, old @tally)
   claim every earlier in @retired {
     live_at(earlier.score, @points()) == live_at(earlier.score, (old self).points())
   }
@@ -90,17 +94,8 @@ pub fn Population.retire_worst(edit self) {
   worst = tied[0].score
   @tally.add_layer(worst, tied.size, population)
   @threshold = worst
+  proof tie_leaves_a_full_population(old self, tied, @heap.items(), population)
   @retired.append(tied)
-  prove is_permutation(@points(), (old self).points())
-  prove every point in @retired {
-    live_at(point.score, @points()) == live_at(point.score, (old self).points())
-  }
-
-  prove every i in old @retired.size..@retired.size {
-    live_at(@retired[i].score, (old self).points()) == population
-  } by {
-    only_live_ones_count(old self, @retired[i].score)
-  }
 }
 
 fn pop_worst(edit heap: Heap<Point>) -> List<Point> {

@@ -5,7 +5,7 @@ import ./layers { Threshold, beats }
 import ./population { Point, Population }
 import ./run { Draw, Run, are_at, scores_of }
 import ./sampler { Ending, Stop, bears_out }
-import ./tally { Score, impossible }
+import ./tally { Score, impossible, tally_of }
 
 // What a draw keeps of its point, apart from the parameters that the position maps to.
 pub spec fn point_marks(point: Point) -> (Score, Threshold) { (point.score, point.threshold) }
@@ -18,6 +18,7 @@ pub spec fn draw_marks<P: Owned>(draw: Draw<P>) -> (Score, Threshold) {
 pub spec fn is_explored(stopped: Population, ending: Ending) -> Bool {
   bears_out(stopped, ending.settings, ending.stop)
     and stopped.was_refilled_to(ending.settings.population)
+    and identical(ending.remaining, stopped.remaining())
 }
 
 // The population is full whenever points retire, until too few are left to fill it.
@@ -38,4 +39,35 @@ pub spec fn shows_its_reason(scores: [Score], ending: Ending) -> Bool {
     :no_fit => retired == 0 and every score in scores { score == impossible }
     :stuck | :out_of_calls => true
   }
+}
+
+// How many of the scores had retired when the run stopped.
+spec fn retired_at_stop(scores: [Score], ending: Ending) -> Int {
+  size = ending.settings.population
+  match ending.stop {
+    :converged | :plateau | :no_fit => scores.size - size
+    // It was being refilled, so the live ones are those that too few others reach to fill it.
+    :stuck | :out_of_calls => scores.count(score => fills(scores, score, size))
+  }
+}
+
+spec fn fills(scores: [Score], least: Score, size: Int) -> Bool {
+  scores.count(score => score >= least) >= size
+}
+
+// `remaining` is the estimate for the scores that had retired and the best of them all.
+pub spec fn estimates_what_remains(scores: [Score], ending: Ending) -> Bool {
+  retired = retired_at_stop(scores, ending)
+  0 <= retired <= scores.size and any best: Score {
+    is_best(best, scores)
+      and identical(
+        ending.remaining,
+        tally_of(scores[..retired], ending.settings.population).remaining(best),
+      )
+  }
+}
+
+spec fn is_best(best: Score, scores: [Score]) -> Bool {
+  (every score in scores { score <= best })
+    and (best == impossible or any score in scores { score == best })
 }

@@ -106,6 +106,11 @@ pub fn sample<P: Owned, E>(
 
   claim if succeeds { rules.shrinks_only_at_the_end(result, settings.population) }
 
+  // However it stopped, `remaining` is the estimate for the points that it returns.
+  claim if succeeds {
+    rules.estimates_what_remains(scores_of(result.draws), result.endings[0])
+  }
+
   // The reason for stopping is true. Ending's own claims cover `remaining` and `:out_of_calls`.
   claim if succeeds {
     rules.shows_its_reason(scores_of(result.draws), result.endings[0])
@@ -147,6 +152,9 @@ fn finish<P: Owned, E>(
 
   claim if succeeds and is_explored { rules.shrinks_only_at_the_end(result, size) }
   claim if succeeds and is_explored { rules.shows_its_reason(scores_of(result.draws), old ending) }
+  claim if succeeds and is_explored {
+    rules.estimates_what_remains(scores_of(result.draws), old ending)
+  }
 
   population.retire_all()
   draws = draws_at(population.retired, prior)

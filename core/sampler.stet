@@ -83,6 +83,7 @@ pub fn explore<E>(settings: Settings, score_at: fn([F64]) -> F64 fails E) -> (Po
 
   claim if succeeds { is_permutation(result.0.points(), points_made()) } except [score_at]
   claim if succeeds { result.0.was_refilled_to(settings.population) }
+  claim if succeeds { identical(result.1.remaining, result.0.remaining()) }
   claim if succeeds { identical(result.1.settings, settings) }
   claim if succeeds { result.1.calls == model_calls() and scores_were_good() } except [score_at]
   claim if fails {
@@ -112,7 +113,7 @@ fn advance<E>(
     is_permutation(population.points(), (old population).points() + points_made())
   } except [score_at]
 
-  claim if succeeds and (old population).retired.is_empty() {
+  claim if succeeds and (old population).was_refilled_to(settings.population) {
     population.was_refilled_to(settings.population)
   }
 
@@ -126,23 +127,12 @@ fn advance<E>(
   } except [score_at]
 
   loop {
-    invariant population.live().size <= settings.population
+    invariant is_under_way(population, old population, settings.population)
     invariant budget.is_charged_since(old budget) and scores_were_good()
-    invariant not a_search_was_stuck()
-    invariant if (old population).retired.is_empty() {
-      population.was_refilled_to(settings.population)
-    }
-
-    invariant is_permutation(population.points(), (old population).points() + points_made())
 
     while population.live().size < settings.population {
+      invariant is_under_way(population, old population, settings.population)
       invariant budget.is_charged_since(old budget) and scores_were_good()
-      invariant not a_search_was_stuck()
-      invariant if (old population).retired.is_empty() {
-        population.was_refilled_to(settings.population)
-      }
-
-      invariant is_permutation(population.points(), (old population).points() + points_made())
 
       // A search that's cut short is dropped, since its point would still be close to its start.
       found = next_point(
@@ -163,6 +153,13 @@ fn advance<E>(
     if reason_to_stop(population, settings.tolerance) is some(stop) { return stop }
     population.retire_worst()
   }
+}
+
+spec fn is_under_way(population: Population, start: Population, size: Size) -> Bool {
+  population.live().size <= size
+    and (not start.was_refilled_to(size) or population.was_refilled_to(size))
+    and is_permutation(population.points(), start.points() + points_made())
+    and not a_search_was_stuck()
 }
 
 // The first points come straight from the prior, and the rest from a search.

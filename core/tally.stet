@@ -1,6 +1,7 @@
 // Adds up layers of equal score into the evidence, from the worst layer to the best.
 //
 // Fits and volumes are far too small for an F64, so they're kept as natural logarithms.
+part proofs/tally
 
 // The logarithm of a fit. It's never NaN or positive infinity.
 pub type Score = F64 where it < F64.infinity()
@@ -34,6 +35,27 @@ pub fn Tally.add_layer(edit self, score: Score, count: Int, population: Int) -> 
 
   @level = score
   log_width
+}
+
+// This is `add_layer` in a form that a claim can call.
+pub fn Tally.with_layer(self, score: Score, count: Int, population: Int) -> Tally {
+  require 1 <= count <= population
+
+  var next = self
+  next.add_layer(score, count, population)
+  next
+}
+
+// The tally of these scores, which are in order, if each tie retires from a population of one size.
+pub spec fn tally_of(scores: [Score], population: Size) -> Tally {
+  decreases scores.size
+
+  last = scores.last() else return Tally.new()
+  count = scores.count(score => score == last)
+  if not (1 <= count <= population) { return Tally.new() }
+
+  earlier = scores.size - count
+  tally_of(scores[..earlier], population).with_layer(scores[earlier], count, population)
 }
 
 pub fn Tally.log_evidence(self) -> F64 { @level + @log_scaled_evidence }

@@ -15,7 +15,9 @@ pub proof fn follow_from_the_points<P: Owned>(
 
   claim is_permutation(run.draws.map(draw_marks), stopped.points().map(point_marks))
   claim if is_explored(stopped, ending) {
-    shrinks_only_at_the_end(run, size) and shows_its_reason(scores_of(run.draws), ending)
+    shrinks_only_at_the_end(run, size)
+      and shows_its_reason(scores_of(run.draws), ending)
+      and estimates_what_remains(scores_of(run.draws), ending)
   }
 
   prove identical(run.draws.map(draw_marks), points.map(point_marks))
@@ -23,6 +25,7 @@ pub proof fn follow_from_the_points<P: Owned>(
   permutation_map(points, stopped.points(), point_marks)
   if is_explored(stopped, ending) {
     reason_is_shown(stopped, points, ending)
+    remaining_is_estimated(stopped, points, ending)
     prove every layer in run.layers {
       layer.population == min(size, run.draws.count(draw => draw.score >= layer.score))
     } by {
@@ -43,7 +46,7 @@ proof fn reason_is_shown(stopped: Population, points: [Point], ending: Ending) {
 proof fn population_only_shrinks_at_the_end(
   stopped: Population,
   points: [Point],
-  size: Int,
+  size: Size,
   score: Score,
 ) {
   require is_permutation(points, stopped.points())
@@ -68,7 +71,7 @@ proof fn population_only_shrinks_at_the_end(
     }
 
     prove population.live_at(score, points) == size
-    prove population.live_at(score, points) <= points.count(point => point.score >= score)
+    population.live_ones_reach(score, points)
   }
 }
 
@@ -80,5 +83,53 @@ proof fn counts_are_the_points<P: Owned>(draws: [Draw<P>], points: [Point], scor
 
   if draws.size > 0 {
     counts_are_the_points(draws[..draws.size - 1], points[..draws.size - 1], score)
+  }
+}
+
+proof fn remaining_is_estimated(stopped: Population, points: [Point], ending: Ending) {
+  require is_explored(stopped, ending),
+    stopped.ends_as(points),
+    is_permutation(points, stopped.points())
+
+  spec scores = points.map(point => point.score)
+
+  claim estimates_what_remains(scores, ending)
+
+  size = ending.settings.population
+  retired = stopped.retired.size
+  if ending.stop is :stuck | :out_of_calls {
+    prove every i in 0..scores.size { fills(scores, scores[i], size) == (i < retired) } by {
+      only_retired_ones_fill(stopped, points, size, i)
+    }
+
+    layers.count_of_range(scores, 0, retired, score => fills(scores, score, size))
+  }
+
+  prove retired_at_stop(scores, ending) == retired
+  prove identical(scores[..retired], stopped.retired.map(point => point.score))
+  prove every point in points { point.score <= stopped.best }
+  prove stopped.best == impossible or any point in points { point.score == stopped.best }
+  prove is_best(stopped.best, scores)
+}
+
+proof fn only_retired_ones_fill(stopped: Population, points: [Point], size: Size, at: Int) {
+  require stopped.was_refilled_to(size), stopped.live().size < size, 0 <= at < points.size
+  require stopped.ends_as(points), is_permutation(points, stopped.points())
+
+  claim fills(points.map(point => point.score), points[at].score, size)
+    == (at < stopped.retired.size)
+
+  least = points[at].score
+  reach = points.count(point => point.score >= least)
+  prove points.map(point => point.score).count(score => score >= least) == reach
+  prove reach == stopped.points().count(point => point.score >= least)
+  if at < stopped.retired.size {
+    prove identical(points[at], stopped.retired[at])
+    prove population.live_at(least, stopped.points()) == size
+    population.live_ones_reach(least, stopped.points())
+  } else {
+    prove every point in points[stopped.retired.size..] { beats(point.score, stopped.threshold) }
+    prove identical(points[stopped.retired.size..][at - stopped.retired.size], points[at])
+    population.only_live_ones_count(stopped, least)
   }
 }
