@@ -1,0 +1,151 @@
+// Watches a run from outside, and works out all that it reports again, with a plain list and with
+// no logarithms. The claims share the tally's arithmetic with the code, and this shares nothing.
+import nested { Draw, Layer, Run, Settings, Stop }
+
+type Model = hill | island | terraces | needle | flat | nowhere
+
+// The needle is at the first point that the run tries.
+fn Model.score(self, at: [F64], first: [F64]) -> F64 {
+  distance = (at[0] - 0.4).hypot(at[1] - 0.6)
+  match self {
+    :hill => -10.0 * distance
+    :island => if distance < 0.3 { -10.0 * distance } else { nested.impossible }
+    :terraces => -(6.0 * distance).floor()
+    :needle => if at == first { 9.0 } else { -(3.0 * distance).floor() }
+    :flat => 1.5
+    :nowhere => nested.impossible
+  }
+}
+
+// Returns a run, and its draws in the order that they were made.
+fn watch(settings: Settings, model: Model) -> (Run<List<F64>>, List<Draw<List<F64>>>) {
+  var tried = List<List<F64>>()
+  run = nested.sample(
+    settings,
+    uniforms => copy uniforms,
+    at => {
+      tried.push(at)
+      model.score(at, tried[0])
+    },
+  )
+
+  expect run.endings[0].calls == tried.size
+  expect run.draws.all(draw => draw.score == model.score(draw.parameters, tried[0]))
+
+  made = run.draws.sorted_by(draw => tried.find(draw.parameters) else panic("it was never scored"))
+  expect made.chunks_by(draw => draw.parameters).size == made.size
+  expect made[..settings.population].map(draw => draw.parameters) == tried[..settings.population]
+  (run, made)
+}
+
+data PlainLayer { score: F64, count: Int, population: Int, volume: F64, evidence: F64 }
+data PlainRun { live: List<F64> = [], layers: List<PlainLayer> = [] }
+
+fn PlainRun.volume(self) -> F64 { @layers.last()?.volume else 1.0 }
+fn PlainRun.evidence(self) -> F64 { @layers.sum(layer => layer.evidence) }
+
+fn PlainRun.retire(edit self) {
+  score = @live.sorted()[0]
+  population = @live.size
+  var volume = @volume()
+  while @live.find(score) is some(at) {
+    volume *= (-1.0 / F64(@live.size)).exp()
+    @live.remove(at)
+  }
+
+  if @live.is_empty() { volume = 0.0 }
+  evidence = score.exp() * (@volume() - volume)
+  @layers.push(PlainLayer { score, count: population - @live.size, population, volume, evidence })
+}
+
+fn PlainRun.remaining(self) -> F64 {
+  if @evidence() == 0.0 { return F64.infinity() }
+  @live.sorted()[@live.size - 1].exp() * @volume() / @evidence()
+}
+
+// The reason that a full population has to stop, if any.
+fn PlainRun.reason(self, tolerance: F64) -> Stop? {
+  if @remaining() < tolerance { return :converged }
+  if @live.all(score => score == nested.impossible) { return :no_fit }
+  if @live.all(score => score == @live[0]) { :plateau } else { none }
+}
+
+fn is_close(a: F64, b: F64) -> Bool { a == b or (a - b).abs() <= 1e-9 * min(a.abs(), b.abs()) }
+
+fn replay(settings: Settings, model: Model) -> Stop {
+  (run, made) = watch(settings, model)
+  var plain = PlainRun {}, reason: Stop? = none
+  for draw in made {
+    expect reason is none
+    expect draw.threshold.map(bar => F64(bar)) == plain.layers.last()?.score
+    plain.live.push(draw.score)
+    if plain.live.size == settings.population {
+      reason = plain.reason(settings.tolerance)
+      if reason is none { plain.retire() }
+    }
+  }
+
+  ending = run.endings[0]
+  expect is_close(ending.remaining, plain.remaining())
+  match ending.stop {
+    :converged | :plateau | :no_fit => expect reason == ending.stop
+    :stuck => expect reason is none and model == :needle
+    :out_of_calls => expect reason is none and ending.calls == settings.max_calls
+  }
+
+  while not plain.live.is_empty() { plain.retire() }
+  expect_same_weighing(run, plain)
+  ending.stop
+}
+
+fn expect_same_weighing(run: Run<List<F64>>, plain: PlainRun) {
+  total = plain.evidence()
+  expect is_close(run.log_evidence.exp(), total)
+  expect run.layers.size == plain.layers.size
+  for at, layer in run.layers {
+    expected = plain.layers[at]
+    expect layer.score == expected.score
+    expect layer.count == expected.count and layer.population == expected.population
+    expect is_close(layer.log_volume.exp(), expected.volume)
+
+    weight = if total == 0.0 { 0.0 } else { expected.evidence / total }
+    expect is_close(layer.weight, weight)
+    for draw in run.draws {
+      if draw.score == layer.score { expect is_close(draw.weight, weight / F64(layer.count)) }
+    }
+  }
+}
+
+test "a plain replay agrees with a run, at each kind of stop" {
+  cases: List<(Model, Size?, Stop)> = [
+    (:hill, none, :converged),
+    (:island, none, :converged),
+    (:terraces, none, :plateau),
+    (:flat, 12, :plateau),
+    (:nowhere, 12, :no_fit),
+    (:needle, none, :stuck),
+    (:hill, 12, :out_of_calls),
+    (:hill, 200, :out_of_calls),
+    (:island, 60, :out_of_calls),
+    (:terraces, 100, :out_of_calls),
+  ]
+
+  (model, max_calls, stop) = cases[each(0..cases.size)]
+  settings = Settings { dimensions: 2, seed: 1, population: 12, sweeps: 1, max_calls }
+  expect replay(settings, model) == stop
+}
+
+type Few = Int where 0 <= it <= 8
+
+test "a plain replay agrees with any small run" (
+  model: Model,
+  seed: Int,
+  extra: Few,
+  spare: u8?,
+  is_loose: Bool,
+) {
+  population = 2 + extra
+  max_calls = spare.map(calls => Size(population + calls))
+  tolerance = if is_loose { 2.0 } else { 0.05 }
+  _ = replay(Settings { dimensions: 2, seed, population, tolerance, sweeps: 1, max_calls }, model)
+}
