@@ -226,6 +226,7 @@ pub fn merge<P: Owned + Copy>(runs: [Run<P>]) -> Run<P> fails MergeError {
   draws.sort_by(draw => draw.score)
   proof permutation_map(draws, runs.flat_map(run => run.draws), unweighted)
   merged = weighed(draws, endings)
+  proof sizes_add_up(runs)
   prove every layer in merged.layers {
     layer.population == runs.sum(run => live_at(layer.score, run.draws))
   } by {

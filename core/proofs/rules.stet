@@ -30,7 +30,7 @@ pub proof fn follow_from_the_points<P: Owned>(
       layer.population == min(size, run.draws.count(draw => draw.score >= layer.score))
     } by {
       counts_are_the_points(run.draws, points, layer.score)
-      prove any draw in run.draws { draw.score == layer.score }
+      layer_has_a_point(run.layers, points, layer)
       population_only_shrinks_at_the_end(stopped, points, size, layer.score)
     }
   }
@@ -132,4 +132,13 @@ proof fn only_retired_ones_fill(stopped: Population, points: [Point], size: Size
     prove identical(points[stopped.retired.size..][at - stopped.retired.size], points[at])
     population.only_live_ones_count(stopped, least)
   }
+}
+
+proof fn layer_has_a_point(all: [layers.Layer], points: [Point], layer: layers.Layer) {
+  require layers.are_grouped(all, points.map(point => point.score))
+  require any other in all { identical(other, layer) }
+
+  claim any point in points { point.score == layer.score }
+
+  count_range(points.map(point => point.score), score => score == layer.score)
 }
