@@ -36,15 +36,25 @@ pub fn sample<P: Owned, E>(
   prior: fn([F64]) -> P fails E,
   score: fn(P) -> F64 fails E,
 ) -> Run<P> fails E | BadScore {
+  claim if succeeds {
+    result.endings.size == 1 and identical(result.endings[0].settings, settings)
+  }
+
   run.sample(settings, prior, score)
 }
 
 // Combines independent runs of one model into one, as if their populations had been pooled. They
 // may differ in population, tolerance and why they stopped, and may be merges themselves.
-pub fn merge<P: Owned + Copy>(runs: [Run<P>]) -> Run<P> fails MergeError { run.merge(runs) }
+pub fn merge<P: Owned + Copy>(runs: [Run<P>]) -> Run<P> fails MergeError {
+  claim same as run.merge
+
+  run.merge(runs)
+}
 
 // Says how much better the first model explains the data than the second. It fails unless each has
 // a run that converged or reached a plateau.
 pub fn compare<A: Owned, B: Owned>(first: Run<A>, second: Run<B>) -> Comparison fails Unfinished {
+  claim same as comparison.compare
+
   comparison.compare(first, second)
 }

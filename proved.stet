@@ -22,3 +22,10 @@ pub fn merge(runs: [Run<Parameters>]) -> Run<Parameters> { nested.merge(runs) }
 pub fn compare(first: Run<Parameters>, second: Run<Parameters>) -> Comparison {
   nested.compare(first, second)
 }
+
+// No program can make a run with settings outside the ranges that the README gives.
+pub proof fn settings_are_in_range(settings: Settings) {
+  claim settings.population >= 2 and 0.0 < settings.tolerance < F64.infinity()
+  claim settings.sweeps is not some(sweeps) or sweeps >= 1
+  claim settings.max_calls is not some(most) or most >= settings.population
+}

@@ -18,6 +18,9 @@ pub fn Budget.new(max_calls: Size?) -> Budget { Budget { max_calls, calls: 0 } }
 
 pub fn Budget.score<E>(edit self, position: [F64], score_at: fn([F64]) -> F64 fails E) -> Score
     fails E | BadScore | OutOfCalls {
+  // A prior may send 0 or 1 to infinity, so the model never sees them.
+  proved require every number in position { 0.0 < number < 1.0 }
+
   claim (fails OutOfCalls) == (old @calls == @max_calls)
   claim @calls == old @calls + Int(old @calls != @max_calls)
   claim @is_charged_since(old self) except [score_at]
