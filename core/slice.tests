@@ -47,6 +47,40 @@ test "a walk with nowhere to go ends, and finds nothing" {
   expect find_better(edit rng, edit budget, live, 0.0, 3, _ => 0.0) is none
 }
 
+test "a walk that can only move along one axis isn't stuck" {
+  free = each(0, 1)
+  ends = walks(points_at([[0.5, 0.5]]), 200, at => at[1 - free] == 0.5)
+  expect share(ends, at => at[free] < 0.5).is_near(0.5, 0.11)
+}
+
+test "a walk is as likely to start from any live point" {
+  // Each point has a tiny island of its own, which a walk all but never leaves.
+  starts = [[0.1, 0.8], [0.35, 0.15], [0.9, 0.55]]
+  ends = walks(points_at(starts.map(start => copy start[..])), 1500, at => {
+    starts.any(start => (at[0] - start[0]).hypot(at[1] - start[1]) < 1e-6)
+  })
+
+  for start in starts {
+    expect share(ends, at => at[0].is_near(start[0], 0.01)).is_near(1.0 / 3.0, 0.04)
+  }
+}
+
+test "a move along an axis can reach the whole of it" {
+  window = axis_window([0.5, 0.25], 1)
+  expect window.direction == [0.0, 1.0] and window.low == -0.25 and window.high == 0.75
+}
+
+test "the walker is as likely to be anywhere in a difference's window" {
+  var rng = random.new(1), quarters = [0; 4]
+  live = points_at([[0.5], [0.25], [0.125]])
+  for _ in 0..4000 {
+    window = difference_window(edit rng, live, 0) else panic("there are two others")
+    quarters[(4.0 * -window.low / (window.high - window.low)).to_int_clamped(0, 3)] += 1
+  }
+
+  expect quarters.all(count => 900 < count < 1100)
+}
+
 test "a difference is between two points, and neither is where the walk began" (seed: Int) {
   var rng = random.new(seed)
   live = points_at([[0.5], [0.25], [0.125]])

@@ -6,6 +6,11 @@ test "one point of n shrinks the log volume by 1/n" {
   expect tally.log_evidence().is_near(2.0 + log_width, 1e-15)
 }
 
+test "a thin layer's width isn't lost to rounding" {
+  var tally = Tally.new()
+  expect tally.add_layer(0.0, 1, 1_000_000_000_000).is_near(1e-12.ln(), 1e-11)
+}
+
 test "tied points leave a population that shrinks" {
   var tally = Tally.new()
   tally.add_layer(0.0, 3, 5)

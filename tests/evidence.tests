@@ -28,6 +28,29 @@ test "a seed repeats its run, and another seed doesn't" {
   expect run.draws != on_unit_line(small(1, seed: 2), bell).draws
 }
 
+// A merge trusts that runs with different seeds are independent.
+test "no two seeds share a point, whichever bits they differ in" {
+  seeds = [0, -1, Int.min_value(), Int.max_value()] + List.filled_by(63, bit => 1 << bit)
+  points = seeds.flat_map(seed => {
+    run = on_unit_line(Settings { dimensions: 1, seed, population: 10 }, _ => 0.0)
+    run.draws.map(draw => draw.parameters.bits())
+  })
+
+  expect Set.of(points).size == 10 * seeds.size
+}
+
+test "each sweep lengthens the walks" {
+  // Every place but the first beats the threshold, so each move takes one call.
+  sweeps = each(1, 2, 30)
+  var first: F64? = none
+  run = on_unit_line(Settings { dimensions: 1, seed: 1, population: 2, sweeps }, x => {
+    if first is none { first = x }
+    if first == x { 0.0 } else { 1.0 }
+  })
+
+  expect run.draws.size == 3 and run.endings[0].calls == 2 + sweeps
+}
+
 test "a floor that covers most of the prior retires as one layer" {
   floor = each(nested.impossible, -1e300)
   run = on_unit_line(small(1), x => if 0.3 < x < 0.5 { bell(x) } else { floor })

@@ -1,4 +1,4 @@
-import nested { MergeError, Run, Settings }
+import nested { MergeError, Run, Score, Settings }
 import ./models { bell, expect_evidence, expect_rules, on_unit_line, small }
 
 fn bell_run(seed: Int) -> Run<F64> { on_unit_line(small(1, seed), bell) }
@@ -75,4 +75,25 @@ test "runs with ties pool their populations, however they're grouped" (extras: [
       run.layers.first_where(own => own.score >= layer.score)?.population else 0
     })
   }
+}
+
+type Levels = List<Score> where 1 <= it.size <= 8
+
+test "runs on any staircase merge into one that keeps the rules" (
+  levels: Levels,
+  spares: [u8?; 3],
+) {
+  runs = List.filled_by(3, seed => {
+    population = 2 + seed
+    max_calls = spares[seed].map(calls => Size(population + calls))
+    on_unit_line(Settings { dimensions: 1, seed, population, max_calls }, x => {
+      levels[(x * F64(levels.size)).to_int_clamped(0, levels.size - 1)]
+    })
+  })
+
+  merged = nested.merge(runs)
+  expect_rules(merged)
+
+  (worst, best) = (merged.draws[0].score, merged.draws[merged.draws.size - 1].score)
+  expect worst - 1e-9 <= merged.log_evidence <= best + 1e-9
 }

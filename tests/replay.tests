@@ -63,6 +63,34 @@ fn PlainRun.remaining(self) -> F64 {
   @live.sorted()[@live.size - 1].exp() * @volume() / @evidence()
 }
 
+// Each point that leaves n others behind shrinks the log volume by a random amount, whose variance
+// is 1/(n + 1)^2. This nudges each of those amounts, to see how far it moves the log evidence.
+fn PlainRun.error(self) -> F64 {
+  if @evidence() == 0.0 { return F64.infinity() }
+
+  var variance = 0.0
+  for at, layer in @layers {
+    slope = (@nudged(at, 1e-5) / @nudged(at, -1e-5)).ln() / 2e-5
+    for others in layer.population - layer.count..layer.population {
+      variance += (slope / F64(others + 1)).powi(2)
+    }
+  }
+
+  variance.sqrt()
+}
+
+// The evidence if the volumes from one layer on were larger by a factor of e^nudge.
+fn PlainRun.nudged(self, from: Int, nudge: F64) -> F64 {
+  var outer = 1.0, evidence = 0.0
+  for at, layer in @layers {
+    inner = if at < from { layer.volume } else { layer.volume * nudge.exp() }
+    evidence += layer.score.exp() * (outer - inner)
+    outer = inner
+  }
+
+  evidence
+}
+
 // The reason that a full population has to stop, if any.
 fn PlainRun.reason(self, tolerance: F64) -> Stop? {
   if @remaining() < tolerance { return :converged }
@@ -101,6 +129,7 @@ fn replay(settings: Settings, model: Model) -> Stop {
 fn expect_same_weighing(run: Run<List<F64>>, plain: PlainRun) {
   total = plain.evidence()
   expect is_close(run.log_evidence.exp(), total)
+  expect run.error == plain.error() or run.error.is_near(plain.error(), 1e-6)
   expect run.layers.size == plain.layers.size
   for at, layer in run.layers {
     expected = plain.layers[at]

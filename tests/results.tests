@@ -75,6 +75,15 @@ test "equal weights are worth as many draws as there are" {
   expect 100.0 < bent.effective_draws() < 0.8 * F64(bent.draws.size)
 }
 
+test "unequal weights are worth their sum squared over the sum of their squares" {
+  run = on_unit_line(small(1), x => if x < 0.5 { 0.0 } else { 1.0 })
+  [low, high] = run.layers[..] else panic("there are two scores")
+  squares = low.weight.powi(2) / F64(low.count) + high.weight.powi(2) / F64(high.count)
+  expect run.effective_draws().is_near(1.0 / squares, 1e-9)
+}
+
+expect "{NoFit {}}" == "no draw fits the data, so there's nothing to average"
+
 test "a run is printed with its reason for stopping" {
   expect "{fair_coin()}"
     == "log evidence -27.73 ± 0.00, stopped because all the live points have the same score"
