@@ -86,11 +86,8 @@ fn find_layers(scores: [Score], thresholds: [Threshold]) -> List<Layer> {
   var layers = List<Layer>(), retired = 0
   ties = scores.chunks_by(score => score)
   for at, tied in ties {
-    invariant 0 <= retired <= scores.size
     invariant identical(ties[at..], scores[retired..].chunks_by(score => score))
-    invariant retired == 0 or retired == scores.size or scores[retired - 1] < scores[retired]
     invariant every layer in layers { retired > 0 and layer.score <= scores[retired - 1] }
-    invariant every i in 0..layers.size, j in 0..i { layers[j].score < layers[i].score }
     invariant every i in 0..retired {
       any layer in layers { layer.score == scores[i] }
     }

@@ -144,12 +144,8 @@ pub fn Population.retire_all(edit self) {
   claim (old self).ends_as(@retired) and is_permutation(@retired, (old self).points())
 
   while not @heap.is_empty() {
-    invariant @retired.size >= old @retired.size
-      and identical(@retired[..old @retired.size], old @retired)
     invariant is_permutation(@retired + @heap.items(), old (@retired + @heap.items()))
 
     @retire_worst()
   }
-
-  proof same_start(@retired, old @retired, old @heap.items())
 }

@@ -66,17 +66,8 @@ fn weighed<P: Owned>(take draws: List<Draw<P>>, take endings: List<Ending>) -> R
   weights =
     weighing.layers.flat_map(layer => { List.filled(layer.count, layer.weight / F64(layer.count)) })
 
-  for at, edit draw in draws {
-    invariant draws.size == old draws.size
-    invariant every i in 0..draws.size {
-      identical(unweighted(draws[i]), unweighted((old draws)[i]))
-    }
+  for at, edit draw in draws { draw.weight = weights[at] }
 
-    draw.weight = weights[at]
-  }
-
-  prove identical(draws.map(draw => draw.score), (old draws).map(draw => draw.score))
-  prove identical(draws.map(draw => draw.threshold), (old draws).map(draw => draw.threshold))
   prove every layer in weighing.layers { layer.population == live_at(layer.score, draws) } by {
     live_is_born_less_retired(layer.score, draws)
   }
@@ -158,9 +149,7 @@ fn finish<P: Owned, E>(
 
   population.retire_all()
   draws = draws_at(population.retired, prior)
-  spec unweighed = draws
   run = weighed(draws, [ending])
-  proof weights_move_nothing(run.draws, unweighed, population.retired)
   proof rules.follow_from_the_points(run, stopped, population.retired, old ending)
   run
 }
@@ -180,9 +169,7 @@ fn draws_at<P: Owned, E>(points: [Point], prior: fn([F64]) -> P fails E) -> List
   claim if succeeds { are_at(result, points) }
 
   var draws = List<Draw<P>>()
-  for at, point in points {
-    invariant are_at(draws, points[..at])
-
+  for point in points {
     parameters = prior(point.position)
     draws.push(Draw { parameters, score: point.score, threshold: point.threshold, weight: 0.0 })
   }

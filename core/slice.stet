@@ -56,8 +56,6 @@ pub fn find_better<E>(
     invariant budget.is_charged_since(old budget) and scores_were_good()
 
     for axis in 0..start.position.size {
-      invariant budget.is_charged_since(old budget) and scores_were_good()
-
       move_along(edit rng, edit budget, edit spot, axis_window(spot.position, axis), bar, score_at)
       if difference_window(edit rng, live, first) is some(window) {
         move_along(edit rng, edit budget, edit spot, window, bar, score_at)
@@ -110,8 +108,6 @@ fn move_along<E>(
 
   var low = window.low, high = window.high, position = copy spot.position
   loop {
-    invariant budget.is_charged_since(old budget) and scores_were_good()
-
     step = low + (high - low) * rng.float()
     for axis, edit number in position {
       number = spot.position[axis] + step * window.direction[axis]

@@ -15,10 +15,6 @@ proof fn next_tie(scores: [Score], from: Int, ties: [List<Score>]) {
   claim scores.count(score => score < scores[from]) == from
   claim scores.count(score => score == scores[from]) == to - from
 
-  prove from < to <= scores.size
-  prove identical(ties[0], scores[from..to])
-  prove every i in from..to { scores[i] == scores[from] }
-  prove to == scores.size or scores[from] < scores[to]
   tied = scores[from]
   count_of_range(scores, 0, from, score => score < tied)
   count_of_range(scores, from, to, score => score == tied)

@@ -1,15 +1,5 @@
 part of population
 
-proof fn same_start(all: [Point], start: [Point], rest: [Point]) {
-  require is_permutation(all, start + rest),
-    start.size <= all.size,
-    identical(all[..start.size], start)
-
-  claim is_permutation(all[start.size..], rest)
-
-  prove identical(all, start + all[start.size..])
-}
-
 // Above the threshold, every live point has been drawn, and no retired one counts.
 pub proof fn only_live_ones_count(population: Population, score: Score) {
   require beats(score, population.threshold)
@@ -20,8 +10,6 @@ pub proof fn only_live_ones_count(population: Population, score: Score) {
   claim population.points().count(point => point.score >= score) == live
 
   prove live_at(score, population.retired) == 0
-  prove population.retired.count(point => point.score >= score) == 0
-  prove live_at(score, population.live()) == live
 }
 
 proof fn tie_leaves_a_full_population(
@@ -44,14 +32,7 @@ proof fn tie_leaves_a_full_population(
   }
 
   worst = tied[0].score
-  prove every point in tied + rest { beats(point.score, before.threshold) }
-  prove identical((tied + rest)[0], tied[0])
-  prove beats(worst, before.threshold)
   prove every point in before.live() { point.score >= worst }
-  prove identical(
-    retired.map(point => point.score),
-    before.retired.map(point => point.score) + tied.map(point => point.score),
-  )
   tally.one_more_tie(before.retired.map(point => point.score), tied.map(point => point.score), size)
   prove is_permutation(retired + rest, before.points())
   prove every point in retired {

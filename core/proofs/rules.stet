@@ -22,7 +22,6 @@ pub proof fn follow_from_the_points<P: Owned>(
 
   prove identical(run.draws.map(draw_marks), points.map(point_marks))
   prove identical(scores_of(run.draws), points.map(point => point.score))
-  permutation_map(points, stopped.points(), point_marks)
   if is_explored(stopped, ending) {
     reason_is_shown(stopped, points, ending)
     remaining_is_estimated(stopped, points, ending)
@@ -105,11 +104,8 @@ proof fn remaining_is_estimated(stopped: Population, points: [Point], ending: En
     layers.count_of_range(scores, 0, retired, score => fills(scores, score, size))
   }
 
-  prove retired_at_stop(scores, ending) == retired
   prove identical(scores[..retired], stopped.retired.map(point => point.score))
   prove every point in points { point.score <= stopped.best }
-  prove stopped.best == impossible or any point in points { point.score == stopped.best }
-  prove is_best(stopped.best, scores)
 }
 
 proof fn only_retired_ones_fill(stopped: Population, points: [Point], size: Size, at: Int) {
@@ -120,16 +116,9 @@ proof fn only_retired_ones_fill(stopped: Population, points: [Point], size: Size
     == (at < stopped.retired.size)
 
   least = points[at].score
-  reach = points.count(point => point.score >= least)
-  prove points.map(point => point.score).count(score => score >= least) == reach
-  prove reach == stopped.points().count(point => point.score >= least)
   if at < stopped.retired.size {
-    prove identical(points[at], stopped.retired[at])
-    prove population.live_at(least, stopped.points()) == size
     population.live_ones_reach(least, stopped.points())
   } else {
-    prove every point in points[stopped.retired.size..] { beats(point.score, stopped.threshold) }
-    prove identical(points[stopped.retired.size..][at - stopped.retired.size], points[at])
     population.only_live_ones_count(stopped, least)
   }
 }
@@ -139,6 +128,4 @@ proof fn layer_has_a_point(all: [layers.Layer], points: [Point], layer: layers.L
   require any other in all { identical(other, layer) }
 
   claim any point in points { point.score == layer.score }
-
-  count_range(points.map(point => point.score), score => score == layer.score)
 }

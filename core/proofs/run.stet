@@ -33,16 +33,4 @@ proof fn live_ignores_order_and_weights<P: Owned>(score: Score, a: [Draw<P>], b:
 
   prove live_at(score, a)
     == a.map(unweighted).count(draw => beats(score, draw.2) and draw.1 >= score)
-  prove live_at(score, b)
-    == b.map(unweighted).count(draw => beats(score, draw.2) and draw.1 >= score)
-}
-
-proof fn weights_move_nothing<P: Owned>(after: [Draw<P>], before: [Draw<P>], points: [Point]) {
-  require are_at(before, points), identical(after.map(unweighted), before.map(unweighted))
-
-  claim are_at(after, points)
-
-  prove every i in 0..after.size {
-    identical(after.map(unweighted)[i], before.map(unweighted)[i])
-  }
 }

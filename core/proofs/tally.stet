@@ -11,7 +11,4 @@ pub proof fn one_more_tie(earlier: [Score], tied: [Score], population: Size) {
 
   last = tied[tied.size - 1]
   prove earlier.count(score => score == last) == 0
-  prove tied.count(score => score == last) == tied.size
-  prove (earlier + tied).count(score => score == last) == tied.size
-  prove identical((earlier + tied)[..earlier.size], earlier)
 }
