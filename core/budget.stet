@@ -24,7 +24,10 @@ pub fn Budget.score<E>(edit self, position: [F64], score_at: fn([F64]) -> F64 fa
   claim (fails OutOfCalls) == (old @calls == @max_calls)
   claim @calls == old @calls + Int(old @calls != @max_calls)
   claim @is_charged_since(old self) except [score_at]
-  claim if succeeds or fails OutOfCalls(_) { scores_were_good() } except [score_at]
+  claim (succeeds or fails OutOfCalls(_)) == scores_were_good() except [score_at]
+  claim if succeeds {
+    any ask_model returned score { identical(score, F64(result)) }
+  } except [score_at]
 
   if @calls == @max_calls { fail OutOfCalls {} }
   @calls += 1

@@ -107,10 +107,10 @@ pub fn sample<P: Owned, E>(
     rules.shows_its_reason(scores_of(result.draws), result.endings[0])
   }
 
-  claim if succeeds { (result.endings[0].stop == :stuck) == a_search_was_stuck() } except [
-    prior,
-    score,
-  ]
+  claim if succeeds {
+    // A search is stuck if its walk ends where it began.
+    (result.endings[0].stop == :stuck) == a_search_was_stuck()
+  } except [prior, score]
 
   // `calls` is a true count, and even a run that fails has kept to `max_calls`.
   claim if succeeds { result.endings[0].calls == model_calls() } except [prior, score]
@@ -118,8 +118,9 @@ pub fn sample<P: Owned, E>(
     settings.max_calls is not some(most) or model_calls() <= most
   } except [prior, score]
 
-  // A bad score or a failure of the model is never passed over.
+  // A bad score or a failure of the model is never passed over, and nothing else fails a run.
   claim if succeeds { scores_were_good() } except [prior, score]
+  claim if fails { not scores_were_good() or draws_at failed _ } except [prior, score]
 
   (stopped, ending) = sampler.explore(settings, uniforms => score(prior(uniforms)))
   proof permutation_map(stopped.points(), points_made(), rules.point_marks)

@@ -85,7 +85,8 @@ pub fn explore<E>(settings: Settings, score_at: fn([F64]) -> F64 fails E) -> (Po
   claim if succeeds { result.0.was_refilled_to(settings.population) }
   claim if succeeds { identical(result.1.remaining, result.0.remaining()) }
   claim if succeeds { identical(result.1.settings, settings) }
-  claim if succeeds { result.1.calls == model_calls() and scores_were_good() } except [score_at]
+  claim if succeeds { result.1.calls == model_calls() } except [score_at]
+  claim succeeds == scores_were_good() except [score_at]
   claim if fails {
     settings.max_calls is not some(most) or model_calls() <= most
   } except [score_at]
@@ -119,7 +120,7 @@ fn advance<E>(
 
   claim if succeeds and result == :out_of_calls { budget.calls == budget.max_calls }
   claim budget.is_charged_since(old budget) except [score_at]
-  claim if succeeds { scores_were_good() } except [score_at]
+  claim succeeds == scores_were_good() except [score_at]
 
   // It doesn't go on once it has converged.
   claim before Population.retire_worst(full) {
@@ -177,7 +178,7 @@ fn next_point<E>(
   claim a_search_was_stuck() == (succeeds and result is none) except [score_at]
   claim if fails OutOfCalls(_) { budget.calls == budget.max_calls }
   claim budget.is_charged_since(old budget) except [score_at]
-  claim if succeeds or fails OutOfCalls(_) { scores_were_good() } except [score_at]
+  claim (succeeds or fails OutOfCalls(_)) == scores_were_good() except [score_at]
 
   if population.threshold is some(bar) {
     sweeps = sweep_count(settings)

@@ -47,7 +47,7 @@ pub fn find_better<E>(
   claim if succeeds and result is some(spot) { spot.score > bar }
   claim budget.is_charged_since(old budget) except [score_at]
   claim if fails OutOfCalls(_) { budget.calls == budget.max_calls }
-  claim if succeeds or fails OutOfCalls(_) { scores_were_good() } except [score_at]
+  claim (succeeds or fails OutOfCalls(_)) == scores_were_good() except [score_at]
 
   first = rng.below(live.size)
   start = live[first]
@@ -104,7 +104,7 @@ fn move_along<E>(
   claim if old spot.score > bar { spot.score > bar }
   claim budget.is_charged_since(old budget) except [score_at]
   claim if fails OutOfCalls(_) { budget.calls == budget.max_calls }
-  claim if succeeds or fails OutOfCalls(_) { scores_were_good() } except [score_at]
+  claim (succeeds or fails OutOfCalls(_)) == scores_were_good() except [score_at]
 
   var low = window.low, high = window.high, position = copy spot.position
   loop {

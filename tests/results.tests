@@ -62,6 +62,16 @@ test "a mean is weighted by the posterior" {
   expect no_fit().mean(heads => heads) fails NoFit {}
 }
 
+test "a mean counts even the lightest draws" {
+  run = bent_coin()
+  expect run.mean(_ => 1.0).is_near(1.0, 1e-12)
+
+  // The worst draw's weight is tiny, but a quantity can be large enough there to matter.
+  worst = run.draws[0]
+  expect 0.0 < worst.weight < 1e-20
+  expect run.mean(heads => if heads == worst.parameters { 1.0 } else { 0.0 }) == worst.weight
+}
+
 test "a mean leaves out impossible parameters" {
   run = on_unit_line(small(1), x => if x > 0.5 { 0.0 } else { nested.impossible })
   expect run.mean(x => (x - 0.5).sqrt()).is_near(0.5.sqrt() * 2.0 / 3.0, 0.05)
