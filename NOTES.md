@@ -4,6 +4,7 @@
 - **Is the tolerance absolute or relative?** It's taken as relative, since evidence has no natural scale. The estimated remaining evidence is the best live fit times the volume that's left, divided by the evidence that has been added up so far.
 - **Has a run converged if all its live points tie?** Only if the remaining evidence is below tolerance. Otherwise it stops with `:plateau`, because it can't tell a flat top from a flat floor with a peak that no point has hit.
 - **When has a merged run converged?** When each run in it has, by that run's own tolerance. The remaining evidence isn't estimated again for the whole.
+- **Should a plateau vouch for a merge that has better points?** `compare` accepts a merge if any of its runs converged or reached a plateau. So a run that stopped on a flat floor vouches for one that was cut short on its way up a peak, though the merged evidence may then be far too low.
 
 ## Rules that must always hold
 1. Retired scores never decrease, in one run or in a merge of several.
@@ -13,6 +14,8 @@
 5. The evidence is right to within about its stated error, and the weights of the draws add up to 1.
 6. A merge loses no draw, and never counts a run twice.
 7. A score that isn't a number never gets into a result.
+8. The model is never scored more than `max_calls` times.
+9. `compare` refuses a side that has no run which converged or reached a plateau.
 
 ## Other rules
 - Points tie when their scores are equal as numbers, so 0 and -0 tie, and so do impossible points. Tied draws have equal weights.

@@ -64,15 +64,41 @@ At any stop, the points that are still live are added to the evidence and the dr
 The error covers the randomness in how the volume shrinks. It can't cover a peak that no point found, a run that was cut short, or walks too short to forget where they began. For a model with thin curved ridges or several peaks, see whether the answer holds with more `sweeps` and a larger `population`.
 
 ## What's proved
-These are proved for the sampler as it's called from `sample`.
-- Retired scores never decrease, in a run or a merge.
-- Each replacement beats the threshold in force.
-- Tied points retire together: no live point is ever as bad as a retired one, and retiring loses no point.
-- A run reports convergence only when its population is full and its estimate of the remaining evidence is below tolerance. The formula for that estimate is only tested.
-- A merge has as many draws as its runs had, keeps each run's ending, and never has two runs with one seed. That they're the same draws is only tested.
+These hold for any settings, and for a model that may answer anything or fail (proved.stet). They're about calls that return or fail, so they don't say that a run ends or never panics.
+
+**In a run or a merge**
+- Retired scores never decrease, and each draw beats its threshold.
+- The layers cover the draws. There's one for each different score, and its `count` is the number of draws with that score, so a tie is never split.
+- A layer's `population` is the number of draws that were live at its score: those whose threshold is below it, and whose own score isn't.
+
+**In `sample`**
+- It returns the score of every point that it made and no others, each with the threshold that was in force for it. That each draw has that point's parameters is only tested.
+- The population is full at every layer, until too few points are left to fill it. From there it's the number that are left.
+- However a run stops, `remaining` is the estimate for the draws that it returns: those that had retired, each tie leaving a full population, and the best score of all. The formula for that estimate is only tested.
+- The reason for stopping is true.
+
+  | `stop` | What's proved |
+  |-|-|
+  | `:converged` | The population was full, a point that fits had retired, and `remaining` is below `tolerance`. A run never goes on once its full population's estimate is below that. |
+  | `:plateau` | A full population tied, at a score that isn't impossible, and `remaining` isn't below `tolerance`. |
+  | `:no_fit` | The draws are just the first population, and all are impossible. |
+  | `:stuck` | A search came back with nothing. That this only happens when its walk couldn't move is only tested. |
+  | `:out_of_calls` | `calls` is `max_calls`, and the population wasn't full. |
+- `calls` is the number of times that the model was scored, and even a run that fails has kept to `max_calls`. The uniform numbers that are scored are strictly between 0 and 1. These proofs see the calls that go through core/budget.stet. That there are no others is only tested.
+- A run fails if the model fails or gives a score of NaN or positive infinity, and for no other reason.
+
+**In `merge` and `compare`**
+- A merge succeeds just when it's given at least one run, no seed twice and one number of dimensions. Which error it gives otherwise is only tested.
+- It has the very same draws as its runs, apart from their weights, and keeps each run's ending. At each score, its population is the sum of theirs.
+- `is_converged` is true just when every run in it converged.
+- `compare` succeeds just when each side has a run that converged or reached a plateau, and its `log_bayes_factor` is the first log evidence less the second.
+
+The ranges of the settings are checked at run time, wherever the compiler can't prove that a caller keeps to them.
 
 ## What's only tested
-- All the arithmetic: the volumes, the population's shrinking through a tie and its pooling in a merge, the evidence, the error and the weights. test/calibration.stet runs eight models with known evidence 100 times each, and checks for bias and that the errors match the scatter.
-- That slice sampling spreads its points evenly, that runs end, and that each other stop gives the right reason.
-- `max_calls`, bad scores, `compare`, `mean` and `effective_draws`.
+- All the float arithmetic: how a layer's count and population become a volume, and then the evidence, the error, the weights and the estimate of what remains. So is that none of them is NaN. tests/replay.tests works each out again for runs with every kind of stop, with a plain list. test/calibration.stet runs eight models with known evidence 100 times each, and checks for bias and that the errors match the scatter.
+- That each draw's score is that of its own parameters, and that `BadScore` says where the score was.
+- That slice sampling spreads its points evenly, that `sweeps` sets the length of a walk, and that runs end.
+- That a seed repeats its run, and that runs with different seeds share no points.
+- `mean`, `effective_draws`, a comparison's error, and the messages.
 - Size. test/size.stet runs a population of 100,000, a model of 40 dimensions and a merge of 1,000 runs.
