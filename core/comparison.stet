@@ -22,6 +22,15 @@ pub fn compare<A: Owned, B: Owned>(first: Run<A>, second: Run<B>) -> Comparison 
     identical(result.log_bayes_factor, first.log_evidence - second.log_evidence)
   }
 
+  // A plateau's evidence is only right if it's the top, so one that a draw has beaten is never
+  // taken on trust.
+  claim if succeeds {
+    not rests_on_a_false_plateau(first) and not rests_on_a_false_plateau(second)
+  }
+
+  // Runs that all finished are never refused, however they disagree.
+  claim if all_finished(first) and all_finished(second) { succeeds }
+
   check_finished(first)
   check_finished(second)
   Comparison {
@@ -32,6 +41,17 @@ pub fn compare<A: Owned, B: Owned>(first: Run<A>, second: Run<B>) -> Comparison 
 
 spec fn got_to_the_top<P: Owned>(run: Run<P>) -> Bool {
   any ending in run.endings { ending.stop == :converged or ending.stop == :plateau }
+}
+
+spec fn rests_on_a_false_plateau<P: Owned>(run: Run<P>) -> Bool {
+  every ending in run.endings {
+    ending.stop != :converged
+      and (ending.stop != :plateau or any draw in run.draws { draw.score > ending.best })
+  }
+}
+
+spec fn all_finished<P: Owned>(run: Run<P>) -> Bool {
+  every ending in run.endings { ending.stop == :converged or ending.stop == :plateau }
 }
 
 // A run that was cut short can miss nearly all the evidence, and its error doesn't show that. In a

@@ -19,6 +19,7 @@ pub spec fn is_explored(stopped: Population, ending: Ending) -> Bool {
   bears_out(stopped, ending.settings, ending.stop)
     and stopped.was_refilled_to(ending.settings.population)
     and identical(ending.remaining, stopped.remaining())
+    and identical(ending.best, stopped.best)
 }
 
 // The population is full whenever points retire, until too few are left to fill it.
@@ -55,16 +56,16 @@ spec fn fills(scores: [Score], least: Score, size: Int) -> Bool {
   scores.count(score => score >= least) >= size
 }
 
-// `remaining` is the estimate for the scores that had retired and the best of them all.
+// `best` is the best of the scores, and `remaining` is the estimate for it and those that had
+// retired.
 pub spec fn estimates_what_remains(scores: [Score], ending: Ending) -> Bool {
   retired = retired_at_stop(scores, ending)
-  0 <= retired <= scores.size and any best: Score {
-    is_best(best, scores)
-      and identical(
-        ending.remaining,
-        tally_of(scores[..retired], ending.settings.population).remaining(best),
-      )
-  }
+  0 <= retired <= scores.size
+    and is_best(ending.best, scores)
+    and identical(
+      ending.remaining,
+      tally_of(scores[..retired], ending.settings.population).remaining(ending.best),
+    )
 }
 
 spec fn is_best(best: Score, scores: [Score]) -> Bool {

@@ -32,6 +32,7 @@ pub type Run<P: Owned> {
   claim is_in_order(@draws)
   claim each_beats_its_threshold(@draws)
   claim not @endings.is_empty()
+  claim are_within_reach(scores_of(@draws), @endings)
   claim are_grouped(@layers, scores_of(@draws))
   claim every layer in @layers { layer.population == live_at(layer.score, @draws) }
 
@@ -43,6 +44,13 @@ spec fn is_in_order<P: Owned>(draws: [Draw<P>]) -> Bool {
 
 spec fn each_beats_its_threshold<P: Owned>(draws: [Draw<P>]) -> Bool {
   every draw in draws { beats(draw.score, draw.threshold) }
+}
+
+// No score is better than every run's best.
+spec fn are_within_reach(scores: [Score], endings: [Ending]) -> Bool {
+  every score in scores {
+    any ending in endings { score <= ending.best }
+  }
 }
 
 // How many points were live when `score` was the worst: they had been drawn, and hadn't retired.
@@ -57,6 +65,7 @@ spec fn unweighted<P: Owned>(draw: Draw<P>) -> (P, Score, Threshold) {
 
 fn weighed<P: Owned>(take draws: List<Draw<P>>, take endings: List<Ending>) -> Run<P> {
   proved require is_in_order(draws), each_beats_its_threshold(draws), not endings.is_empty()
+  proved require are_within_reach(scores_of(draws), endings)
 
   claim identical(result.endings, old endings) and result.draws.size == old draws.size
   claim identical(result.draws.map(unweighted), (old draws).map(unweighted))
@@ -97,7 +106,7 @@ pub fn sample<P: Owned, E>(
 
   claim if succeeds { rules.shrinks_only_at_the_end(result, settings.population) }
 
-  // However it stopped, `remaining` is the estimate for the points that it returns.
+  // However it stopped, `best` and `remaining` are those of the points that it returns.
   claim if succeeds {
     rules.estimates_what_remains(scores_of(result.draws), result.endings[0])
   }
@@ -133,6 +142,8 @@ fn finish<P: Owned, E>(
   take ending: Ending,
   prior: fn([F64]) -> P fails E,
 ) -> Run<P> fails E {
+  proved require ending.best == population.best
+
   spec stopped = old population
   spec size = (old ending).settings.population
   spec is_explored = rules.is_explored(stopped, old ending)
@@ -213,6 +224,8 @@ pub fn merge<P: Owned + Copy>(runs: [Run<P>]) -> Run<P> fails MergeError {
   var draws = runs.flat_map(run => run.draws)
   draws.sort_by(draw => draw.score)
   proof permutation_map(draws, runs.flat_map(run => run.draws), unweighted)
+  proof reach_is_pooled(runs)
+  proof reach_ignores_order(draws, runs.flat_map(run => run.draws), endings)
   merged = weighed(draws, endings)
   proof sizes_add_up(runs)
   prove every layer in merged.layers {

@@ -4,7 +4,7 @@ import ./budget { BadScore, Budget, OutOfCalls, model_calls, scores_were_good }
 import ./layers { beats }
 import ./population { Point, Population }
 import ./slice
-import ./tally { impossible }
+import ./tally { Score, impossible }
 
 pub data Settings {
   // How many uniform numbers the mapping takes. It may be 0, for a model with nothing to fit.
@@ -45,6 +45,8 @@ pub table Stop | meaning: Str {
 pub type Ending {
   pub readonly settings: Settings,
   pub readonly stop: Stop,
+  // The best score among the run's draws.
+  pub readonly best: Score,
   // The estimate of the remaining evidence at the stop, as a multiple of the evidence so far.
   pub readonly remaining: F64,
   // How many times the model was scored.
@@ -84,6 +86,7 @@ pub fn explore<E>(settings: Settings, score_at: fn([F64]) -> F64 fails E) -> (Po
   claim if succeeds { is_permutation(result.0.points(), points_made()) } except [score_at]
   claim if succeeds { result.0.was_refilled_to(settings.population) }
   claim if succeeds { identical(result.1.remaining, result.0.remaining()) }
+  claim if succeeds { identical(result.1.best, result.0.best) }
   claim if succeeds { identical(result.1.settings, settings) }
   claim if succeeds { result.1.calls == model_calls() } except [score_at]
   claim succeeds == scores_were_good() except [score_at]
@@ -94,7 +97,8 @@ pub fn explore<E>(settings: Settings, score_at: fn([F64]) -> F64 fails E) -> (Po
   var rng = random.new(settings.seed), population = Population.new()
   var budget = Budget.new(settings.max_calls)
   stop = advance(edit population, edit rng, edit budget, settings, score_at)
-  ending = Ending { settings, stop, remaining: population.remaining(), calls: budget.calls }
+  remaining = population.remaining()
+  ending = Ending { settings, stop, best: population.best, remaining, calls: budget.calls }
   (population, ending)
 }
 

@@ -21,3 +21,64 @@ test "a run that missed a spike doesn't vouch for one that was cut short on its 
   expect nested.compare(merged, flat()) fails Unfinished { stop: :out_of_calls }
   expect nested.compare(flat(), merged) fails Unfinished { stop: :out_of_calls }
 }
+
+// What a run sees if it misses the spike. None of them gets above 3.
+type Ground = floor | terraces | hill
+
+fn Ground.score(self, x: F64) -> F64 {
+  match self {
+    :floor => 0.0
+    :terraces => -(4.0 * x).floor()
+    :hill => bell(x)
+  }
+}
+
+// A scout finishes, but seldom finds the spike. A crowd mostly finds it, but has few calls to
+// climb.
+type Party = scout | crowd(u8)
+type Parties = List<Party> where 1 <= it.size <= 4
+
+test "whatever is merged, a comparison never leaves out a spike that a run has found" (
+  ground: Ground,
+  parties: Parties,
+  first_seed: u32,
+) {
+  merged = nested.merge(List.filled_by(parties.size, at => {
+    seed = Int(first_seed) + at
+    settings = match parties[at] {
+      :scout => Settings { dimensions: 1, seed, population: 20, sweeps: 2 }
+      :crowd(spare) => Settings { dimensions: 1, seed, population: 5000, max_calls: 5000 + spare }
+    }
+
+    on_unit_line(settings, x => max(spike(x), ground.score(x)))
+  }))
+
+  other = flat()
+  comparison = nested.compare(merged, other) catch e {
+    // A refusal gives the reason of a run that didn't finish.
+    expect e.stop is :no_fit | :stuck | :out_of_calls
+    expect merged.endings.any(ending => ending.stop == e.stop)
+    return
+  }
+
+  expect merged.draws.all(draw => draw.score < 20.0) or comparison.log_bayes_factor > 80.0
+}
+
+fn hill_run(settings: Settings) -> Run<F64> {
+  nested.sample(settings, uniforms => uniforms.sum(bell), score => score)
+}
+
+test "a run that got a little higher on the same hill before it was cut short isn't refused" {
+  dimensions = each(1, 4)
+  settings = Settings { ..small(dimensions), population: 50 }
+  finished = hill_run(settings)
+  max_calls = Size(finished.endings[0].calls)
+  higher = List
+    .filled_by(20, at => hill_run(Settings { ..settings, seed: 2 + at, max_calls }))
+    .filter(run => not run.is_converged() and run.endings[0].best > finished.endings[0].best)
+
+  expect not higher.is_empty()
+  for run in higher {
+    expect nested.compare(nested.merge([finished, run]), flat()) succeeds
+  }
+}

@@ -115,6 +115,7 @@ fn replay(settings: Settings, model: Model) -> Stop {
 
   ending = run.endings[0]
   expect is_close(ending.remaining, plain.remaining())
+  expect plain.live.max() == F64(ending.best)
   match ending.stop {
     :converged | :plateau | :no_fit => expect reason == ending.stop
     :stuck => expect reason is none and model == :needle

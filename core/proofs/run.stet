@@ -34,3 +34,34 @@ proof fn live_ignores_order_and_weights<P: Owned>(score: Score, a: [Draw<P>], b:
   prove live_at(score, a)
     == a.map(unweighted).count(draw => beats(score, draw.2) and draw.1 >= score)
 }
+
+proof fn reach_is_pooled<P: Owned>(runs: [Run<P>]) {
+  claim are_within_reach(
+    scores_of(runs.flat_map(run => run.draws)),
+    runs.flat_map(run => run.endings),
+  )
+
+  if runs.size > 0 {
+    earlier = runs[..runs.size - 1]
+    last = runs[runs.size - 1]
+    reach_is_pooled(earlier)
+    reach_joins(
+      earlier.flat_map(run => run.draws),
+      earlier.flat_map(run => run.endings),
+      last.draws,
+      last.endings,
+    )
+  }
+}
+
+proof fn reach_joins<P: Owned>(a: [Draw<P>], of_a: [Ending], b: [Draw<P>], of_b: [Ending]) {
+  require are_within_reach(scores_of(a), of_a), are_within_reach(scores_of(b), of_b)
+
+  claim are_within_reach(scores_of(a + b), of_a + of_b)
+}
+
+proof fn reach_ignores_order<P: Owned>(a: [Draw<P>], b: [Draw<P>], endings: [Ending]) {
+  require is_permutation(a, b), are_within_reach(scores_of(b), endings)
+
+  claim are_within_reach(scores_of(a), endings)
+}
