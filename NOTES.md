@@ -4,7 +4,7 @@
 - **Is the tolerance absolute or relative?** It's taken as relative, since evidence has no natural scale. The estimated remaining evidence is the best live fit times the volume that's left, divided by the evidence that has been added up so far.
 - **Has a run converged if all its live points tie?** Only if the remaining evidence is below tolerance. Otherwise it stops with `:plateau`, because it can't tell a flat top from a flat floor with a peak that no point has hit.
 - **When has a merged run converged?** When each run in it has, by that run's own tolerance. The remaining evidence isn't estimated again for the whole.
-- **Should a plateau vouch for a merge that has better points?** `compare` accepts a merge if any of its runs converged or reached a plateau. So a run that stopped on a flat floor vouches for one that was cut short on its way up a peak, though the merged evidence may then be far too low.
+- **Should `compare` accept a merge that holds runs which were cut short?** It does, unless they found better fits that may matter (README.md has the rule). A point that has only touched the foot of a hidden peak can pass for luck. The stricter choice is to refuse any such merge.
 
 ## Rules that must always hold
 1. Retired scores never decrease, in one run or in a merge of several.
@@ -15,7 +15,7 @@
 6. A merge loses no draw, and never counts a run twice.
 7. A score that isn't a number never gets into a result.
 8. The model is never scored more than `max_calls` times.
-9. `compare` refuses a side that has no run which converged or reached a plateau.
+9. `compare` refuses a side that has no run which converged or reached a plateau, or in which a run was cut short on a peak that those runs missed.
 
 ## Other rules
 - Points tie when their scores are equal as numbers, so 0 and -0 tie, and so do impossible points. Tied draws have equal weights.
@@ -23,3 +23,4 @@
 - A search that `max_calls` cuts short is dropped, though its calls are counted.
 - `prior` is called once more for each draw after the run stops. Those calls don't count toward `max_calls`.
 - A run in which nothing fitted has an infinite error, and `mean` fails with `NoFit`. It can still be merged, and then counts against the evidence.
+- When `compare` refuses a merge, it gives the reason of the run that got highest.

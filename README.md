@@ -30,12 +30,12 @@ demo/main.stet is a longer example, with records as parameters and merged runs. 
 |-|-|
 | `sample(settings, prior, score)` | Makes a `Run`. The parameters can be of any type. |
 | `merge(runs)` | Pools runs of one model into a `Run` with a smaller error. It refuses two with the same seed, or with different dimensions. Nothing else tells it that two models differ. |
-| `compare(first, second)` | Returns the `log_bayes_factor` and its `error`. It fails unless each side has a run that converged or reached a plateau. |
+| `compare(first, second)` | Returns the `log_bayes_factor` and its `error`. It fails with `Unfinished` unless each side got to the top (see below). The error supposes that the two sides have different seeds. |
 | `run.log_evidence`, `run.error` | The natural log of the evidence, and its standard deviation. |
 | `run.draws` | Every point from worst to best, with its `parameters`, `score`, `weight`, and the `threshold` that it had to beat. |
 | `run.mean(quantity)`, `run.effective_draws()` | A posterior mean, and how many equal draws the weighted ones are worth. |
 | `run.layers` | The draws grouped by score, with the population and the volume at each. |
-| `run.is_converged()`, `run.endings` | Whether every run in it converged, and each one's `stop`, `remaining`, `calls` and `settings`. |
+| `run.is_converged()`, `run.endings` | Whether every run in it converged, and each one's `stop`, `best` score, `remaining`, `calls` and `settings`. |
 
 `prior` gets numbers that are strictly between 0 and 1. `score` may return `nested.impossible` (negative infinity) to rule parameters out, but NaN or positive infinity fails the run with `BadScore`. Both must give the same answer for the same input. Either may fail, and that failure ends the run.
 
@@ -61,6 +61,8 @@ A setting outside its range is a mistake in the calling program, which won't com
 
 At any stop, the points that are still live are added to the evidence and the draws.
 
+A run has finished if it converged or reached a plateau, and `compare` needs one that has on each side. A merge may also hold runs that haven't. If one of those got higher than every finished run, the merge is refused, unless the highest finished run converged and the evidence above its best score is estimated at less than its `tolerance`.
+
 The error covers the randomness in how the volume shrinks. It can't cover a peak that no point found, a run that was cut short, or walks too short to forget where they began. For a model with thin curved ridges or several peaks, see whether the answer holds with more `sweeps` and a larger `population`.
 
 ## What's proved
@@ -74,7 +76,7 @@ These hold for any settings, and for a model that may answer anything or fail (p
 **In `sample`**
 - It returns the score of every point that it made and no others, each with the threshold that was in force for it. That each draw has that point's parameters is only tested.
 - The population is full at every layer, until too few points are left to fill it. From there it's the number that are left.
-- However a run stops, `remaining` is the estimate for the draws that it returns: those that had retired, each tie leaving a full population, and the best score of all. The formula for that estimate is only tested.
+- However a run stops, `best` is the best score among its draws, and `remaining` is the estimate for the draws that it returns: those that had retired, each tie leaving a full population, and the best score of all. The formula for that estimate is only tested.
 - The reason for stopping is true.
 
   | `stop` | What's proved |
@@ -91,7 +93,8 @@ These hold for any settings, and for a model that may answer anything or fail (p
 - A merge succeeds just when it's given at least one run, no seed twice and one number of dimensions. Which error it gives otherwise is only tested.
 - It has the very same draws as its runs, apart from their weights, and keeps each run's ending. At each score, its population is the sum of theirs.
 - `is_converged` is true just when every run in it converged.
-- `compare` succeeds just when each side has a run that converged or reached a plateau, and its `log_bayes_factor` is the first log evidence less the second.
+- `compare` succeeds just when each side got to the top, by the rule above. So a plateau that some draw beats never vouches for a merge, and runs that all finished are never refused. The estimate of the evidence above a score is only tested.
+- A refusal never gives `:converged` or `:plateau` as its reason, and `log_bayes_factor` is the first log evidence less the second.
 
 The ranges of the settings are checked at run time, wherever the compiler can't prove that a caller keeps to them.
 

@@ -52,7 +52,7 @@ pub fn merge<P: Owned + Copy>(runs: [Run<P>]) -> Run<P> fails MergeError {
 }
 
 // Says how much better the first model explains the data than the second. It fails unless each has
-// a run that converged or reached a plateau.
+// a run that converged or reached a plateau, and no run that was cut short on something higher.
 pub fn compare<A: Owned, B: Owned>(first: Run<A>, second: Run<B>) -> Comparison fails Unfinished {
   claim same as comparison.compare
 

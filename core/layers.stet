@@ -117,6 +117,19 @@ fn find_layers(scores: [Score], thresholds: [Threshold]) -> List<Layer> {
   layers
 }
 
+// Estimates the evidence above a score, as a multiple of the rest, in the way that a run does when
+// it judges whether it has converged.
+pub fn remaining_above(layers: [Layer], score: Score) -> F64 {
+  retired = layers.count(layer => layer.score <= score)
+  tally_up(layers[..retired]).remaining(layers.last()?.score else impossible)
+}
+
+fn tally_up(layers: [Layer]) -> Tally {
+  var tally = Tally.new()
+  for layer in layers { tally.add_layer(layer.score, layer.count, layer.population) }
+  tally
+}
+
 // Returns the standard deviation of the log evidence that comes from not knowing the true volumes.
 //
 // The layers shrink the volume independently, so their variances add. If one leaves more volume

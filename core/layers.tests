@@ -33,6 +33,15 @@ test "if nothing fits, there's no evidence and no telling how wrong that is" {
   expect weighing.layers[0].weight == 0.0
 }
 
+test "the evidence above a score is the best fit over the volume that beats it" {
+  layers = weigh([1.0, 1.0, 2.0, 5.0], [none, none, none, none]).layers
+  outer = (-1.0 / 4.0 - 1.0 / 3.0).exp()
+  inner = outer * (-0.5).exp()
+  so_far = 1.0.exp() * (1.0 - outer) + 2.0.exp() * (outer - inner)
+  expect remaining_above(layers, 2.0).is_near(5.0.exp() * inner / so_far, 1e-12)
+  expect remaining_above(layers, 5.0) == 0.0
+}
+
 // Runs nested sampling exactly, on a fit that's a function of the volume inside its contour.
 fn exact_run(seed: Int, population: Size, score_at: fn(F64) -> F64) -> Weighing {
   var rng = random.new(seed), scores = List<Score>(), thresholds = List<Threshold>()

@@ -28,7 +28,7 @@ test "both models' errors count in a comparison" {
     .is_near(one.error.powi(2) + two.error.powi(2), 1e-15)
 }
 
-test "a run that didn't finish isn't compared, unless it's merged with one that did" {
+test "a run that didn't finish isn't compared, unless it's merged with one that got to the top" {
   expect nested.compare(cut_short(1), fair_coin()) fails Unfinished { stop: :out_of_calls }
   expect nested.compare(fair_coin(), no_fit()) fails Unfinished { stop: :no_fit }
   expect nested.compare(nested.merge([cut_short(1), bent_coin()]), fair_coin()) succeeds
