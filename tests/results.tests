@@ -1,5 +1,5 @@
 import nested { NoFit, Run, Settings, Stop, Unfinished }
-import ./models { bell, on_unit_line, small, stopped_by }
+import ./models { bell, log_normal, on_unit_line, small, stopped_by }
 
 // The chance of 30 heads and 10 tails, in some one order.
 fn tosses(heads: F64) -> F64 { 30.0 * heads.ln() + 10.0 * (1.0 - heads).ln() }
@@ -60,6 +60,18 @@ expect "{Unfinished { stop: :stuck }}"
 test "a mean is weighted by the posterior" {
   expect bent_coin().mean(heads => heads).is_near(31.0 / 42.0, 0.015)
   expect no_fit().mean(heads => heads) fails NoFit {}
+}
+
+test "a parameter that's large beside its uncertainty has the right mean" {
+  // An event's time, in seconds since 1970, is known to within 10 microseconds.
+  time = 1_442_224_245.4
+  run = nested.sample(
+    Settings { dimensions: 1, seed: each(1..=4) },
+    uniforms => time + (uniforms[0] - 0.5),
+    guess => log_normal(guess, time, 1e-5),
+  )
+
+  expect run.mean(guess => guess).is_near(time, 1e-6)
 }
 
 test "a mean counts even the lightest draws" {
