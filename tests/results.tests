@@ -74,6 +74,40 @@ test "a parameter that's large beside its uncertainty has the right mean" {
   expect run.mean(guess => guess).is_near(time, 1e-6)
 }
 
+fn small_coin(seed: Int) -> Run<F64> {
+  on_unit_line(Settings { dimensions: 1, seed, population: 20, sweeps: 1 }, tosses)
+}
+
+test "a mean is never outside the values that it's taken over" (
+  seed: Int,
+  values: [F64; 2],
+  heads_per_256: u8,
+) {
+  run = small_coin(seed)
+  var seen = List<F64>()
+  mean = run.mean(heads => {
+    seen.push(values[Int(256.0 * heads < F64(heads_per_256))])
+    seen[seen.size - 1]
+  })
+
+  has_both_infinities = seen.has(F64.infinity()) and seen.has(-F64.infinity())
+  if has_both_infinities or seen.any(value => value.is_nan()) {
+    expect mean.is_nan()
+  } else {
+    expect seen.any(value => value <= mean) and seen.any(value => value >= mean)
+  }
+}
+
+test "moving a quantity's zero moves its mean by as much, to the last digits" (
+  seed: Int,
+  offset: i32,
+) {
+  run = small_coin(seed)
+  zero = 1000.0 * F64(offset)
+  rounding = F64.epsilon() * zero.abs() + 1e-12
+  expect (run.mean(heads => zero + heads) - zero).is_near(run.mean(heads => heads), rounding)
+}
+
 test "a mean counts even the lightest draws" {
   run = bent_coin()
   expect run.mean(_ => 1.0).is_near(1.0, 1e-12)
