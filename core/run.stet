@@ -289,7 +289,24 @@ NoFit is Shown {
 // so it needn't make sense for impossible parameters.
 pub fn Run.mean(self, quantity: fn(P) -> F64) -> F64 fails NoFit {
   if @log_evidence == impossible { fail NoFit {} }
-  @draws.sum(draw => if draw.weight > 0.0 { draw.weight * quantity(draw.parameters) } else { 0.0 })
+  weighted_mean(@draws.filter_map(draw => {
+    if draw.weight > 0.0 {
+      Term { weight: draw.weight, value: quantity(draw.parameters) }
+    } else {
+      none
+    }
+  }))
+}
+
+data Term { weight: F64, value: F64 }
+
+// The weights only add up to 1 to within rounding, which would swamp the spread of values that are
+// far from 0. So this averages their distances from a typical one, halved so that none overflows.
+fn weighted_mean(terms: [Term]) -> F64 {
+  heaviest = terms.max_by(term => term.weight) else panic("some draw has weight")
+  center = if heaviest.value.is_finite() { heaviest.value } else { 0.0 }
+  half_shift = terms.sum(term => term.weight * (term.value / 2.0 - center / 2.0))
+  half_shift.mul_add(2.0, center)
 }
 
 // Returns how many equally weighted draws the weighted ones are worth (Kish's effective size).
