@@ -54,6 +54,13 @@ test "merging runs that didn't finish doesn't make one that did" {
   expect nested.compare(merged, fair_coin()) fails Unfinished { stop: :stuck }
 }
 
+test "a refused merge gives the reason of the run that got highest, wherever it's listed" {
+  runs = [stopped_by(:no_fit), stopped_by(:out_of_calls, 2), stopped_by(:stuck, 3)]
+  turn = each(0..3)
+  merged = nested.merge(List.filled_by(3, at => runs[(at + turn) % 3]))
+  expect nested.compare(merged, fair_coin()) fails Unfinished { stop: :stuck }
+}
+
 expect "{Unfinished { stop: :stuck }}"
   == "can't compare a run that stopped because a search for a better point couldn't move"
 
