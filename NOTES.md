@@ -2,16 +2,17 @@
 
 ## Open questions
 - **Is the tolerance absolute or relative?** It's taken as relative, since evidence has no natural scale. The estimated remaining evidence is the best live fit times the volume that's left, divided by the evidence that has been added up so far.
-- **Has a run converged if all its live points tie?** Only if the remaining evidence is below tolerance. Otherwise it stops with `:plateau`, because it can't tell a flat top from a flat floor with a peak that no point has hit.
+- **Has a run converged if all its live points tie?** Only if the remaining evidence is below tolerance. Otherwise it stops with `:plateau`, because it can't tell a flat top from a flat floor with a peak that no point has hit. `compare` accepts it all the same, even if the very first points all tied, since a model with nothing to fit ends that way. The stricter choice is to accept that only with 0 dimensions.
 - **When has a merged run converged?** When each run in it has, by that run's own tolerance. The remaining evidence isn't estimated again for the whole.
 - **Should `compare` accept a merge that holds runs which were cut short?** It does, unless they found better fits that may matter (README.md has the rule). A point that has only touched the foot of a hidden peak can pass for luck. The stricter choice is to refuse any such merge.
+- **Should walks be longer by default?** Thin curved ridges in many dimensions need several times the default `sweeps` before the stated error is right (README.md has figures). The default is kept short because every model would pay for more.
 
 ## Rules that must always hold
 1. Retired scores never decrease, in one run or in a merge of several.
 2. Each replacement beats the threshold in force.
 3. Tied points retire together, and the volume shrinks as it should for a population that loses them all before any is replaced.
 4. A run reports convergence only when the estimated remaining evidence is below tolerance. Any other stop gives its reason.
-5. The evidence is right to within about its stated error, and the weights of the draws add up to 1.
+5. The evidence is right to within about its stated error, if the run finished, found every peak and walked far enough. The weights of the draws add up to 1, to within rounding.
 6. A merge loses no draw, and never counts a run twice.
 7. A score that isn't a number never gets into a result.
 8. The model is never scored more than `max_calls` times.
@@ -24,3 +25,4 @@
 - `prior` is called once more for each draw after the run stops. Those calls don't count toward `max_calls`.
 - A run in which nothing fitted has an infinite error, and `mean` fails with `NoFit`. It can still be merged, and then counts against the evidence.
 - When `compare` refuses a merge, it gives the reason of the run that got highest.
+- `mean` is never outside the values that it averages, and keeps its precision however far from 0 they are.

@@ -54,7 +54,7 @@ A setting outside its range is a mistake in the calling program, which won't com
 | `stop` | Meaning |
 |-|-|
 | `:converged` | The best live fit, over all the volume that's left, would add less than `tolerance`. |
-| `:plateau` | All the live points tie. The evidence is right if that's the top. If it may be a flat floor around a small peak, use a larger population. |
+| `:plateau` | All the live points tie. The evidence is right if that's the top. If it may be a flat floor around a small peak, use a larger population. A peak that's narrower than an F64 can resolve may look flat too. |
 | `:no_fit` | All the first points were impossible. The log evidence is negative infinity, and every weight is 0. |
 | `:stuck` | A search couldn't leave its starting point, as when a peak is narrower than an F64 can resolve. |
 | `:out_of_calls` | It reached `max_calls`. |
@@ -63,7 +63,7 @@ At any stop, the points that are still live are added to the evidence and the dr
 
 A run has finished if it converged or reached a plateau, and `compare` needs one that has on each side. A merge may also hold runs that haven't. If one of those got higher than every finished run, the merge is refused, unless the highest finished run converged and the evidence above its best score is estimated at less than its `tolerance`.
 
-The error covers the randomness in how the volume shrinks. It can't cover a peak that no point found, a run that was cut short, or walks too short to forget where they began. For a model with thin curved ridges or several peaks, see whether the answer holds with more `sweeps` and a larger `population`.
+The error covers the randomness in how the volume shrinks. It can't cover a peak that no point found, a run that was cut short, or walks too short to forget where they began. For a model with thin curved ridges or several peaks, see whether the answer holds with more `sweeps` and a larger `population`. With four thin curved ridges in 8 dimensions, runs at the default `sweeps` scattered 2.5 times as far as their errors said, and 1.4 times with `sweeps: 30`.
 
 ## What's proved
 These hold for any settings, and for a model that may answer anything or fail (proved.stet). They're about calls that return or fail, so they don't say that a run ends or never panics.
@@ -74,6 +74,8 @@ These hold for any settings, and for a model that may answer anything or fail (p
 - A layer's `population` is the number of draws that were live at its score: those whose threshold is below it, and whose own score isn't.
 
 **In `sample`**
+
+These are claims of core/run.stet's `sample`, and they see the model as one function from uniform numbers to a score. That nested.stet only passes the call on, and that this function is just your `prior` and then your `score`, is only tested.
 - It returns the score of every point that it made and no others, each with the threshold that was in force for it. That each draw has that point's parameters is only tested.
 - The population is full at every layer, until too few points are left to fill it. From there it's the number that are left.
 - However a run stops, `best` is the best score among its draws, and `remaining` is the estimate for the draws that it returns: those that had retired, each tie leaving a full population, and the best score of all. The formula for that estimate is only tested.
@@ -103,5 +105,5 @@ The ranges of the settings are checked at run time, wherever the compiler can't 
 - That each draw's score is that of its own parameters, and that `BadScore` says where the score was.
 - That slice sampling spreads its points evenly, that `sweeps` sets the length of a walk, and that runs end.
 - That a seed repeats its run, and that runs with different seeds share no points.
-- `mean`, `effective_draws`, a comparison's error, and the messages.
+- `mean`, `effective_draws`, a comparison's error, that a refusal's reason is the highest run's, and the messages.
 - Size. test/size.stet runs a population of 100,000, a model of 40 dimensions and a merge of 1,000 runs.
