@@ -86,12 +86,12 @@ fn check_finished<P: Owned>(run: Run<P>) fails Unfinished {
   // Any better point shows that a plateau wasn't the top. But a run that converged is often beaten
   // a little by luck, so what matters there is how much evidence may lie beyond it.
   remaining = layers.remaining_above(run.layers, reached)
+
+  // Bests that tie have one estimate, even if they're 0 and -0.
   prove every ending in run.endings {
     if ending.best == reached {
       identical(layers.remaining_above(run.layers, ending.best), remaining)
     }
-  } by {
-    layers.equal_scores_have_one_remainder(run.layers, ending.best, reached)
   }
 
   prove every ending in run.endings {

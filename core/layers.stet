@@ -86,6 +86,7 @@ fn find_layers(scores: [Score], thresholds: [Threshold]) -> List<Layer> {
   var layers = List<Layer>(), retired = 0
   ties = scores.chunks_by(score => score)
   for at, tied in ties {
+    // The ties that are left are those of the scores that haven't retired.
     invariant identical(ties[at..], scores[retired..].chunks_by(score => score))
     invariant every layer in layers { retired > 0 and layer.score <= scores[retired - 1] }
     invariant every i in 0..retired {

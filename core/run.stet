@@ -227,7 +227,6 @@ pub fn merge<P: Owned + Copy>(runs: [Run<P>]) -> Run<P> fails MergeError {
   proof reach_is_pooled(runs)
   proof reach_ignores_order(draws, runs.flat_map(run => run.draws), endings)
   merged = weighed(draws, endings)
-  proof sizes_add_up(runs)
   prove every layer in merged.layers {
     layer.population == runs.sum(run => live_at(layer.score, run.draws))
   } by {

@@ -42,14 +42,3 @@ proof fn count_born(thresholds: [Threshold], score: Score) {
 
   if thresholds.size > 0 { count_born(thresholds[..thresholds.size - 1], score) }
 }
-
-// 0 and -0 are equal without being identical.
-pub proof fn equal_scores_have_one_remainder(layers: [Layer], a: Score, b: Score) {
-  claim if a == b {
-    identical(remaining_above(layers, a), remaining_above(layers, b))
-  }
-
-  prove if a == b {
-    layers.count(layer => layer.score <= a) == layers.count(layer => layer.score <= b)
-  }
-}

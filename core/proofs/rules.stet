@@ -104,7 +104,6 @@ proof fn remaining_is_estimated(stopped: Population, points: [Point], ending: En
     layers.count_of_range(scores, 0, retired, score => fills(scores, score, size))
   }
 
-  prove identical(scores[..retired], stopped.retired.map(point => point.score))
   prove every point in points { point.score <= stopped.best }
 }
 

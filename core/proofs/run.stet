@@ -13,12 +13,6 @@ proof fn live_is_born_less_retired<P: Owned>(score: Score, draws: [Draw<P>]) {
   if draws.size > 0 { live_is_born_less_retired(score, draws[..draws.size - 1]) }
 }
 
-proof fn sizes_add_up<P: Owned>(runs: [Run<P>]) {
-  claim runs.flat_map(run => run.draws).size == runs.sum(run => run.draws.size)
-
-  if runs.size > 0 { sizes_add_up(runs[..runs.size - 1]) }
-}
-
 proof fn live_is_pooled<P: Owned>(score: Score, runs: [Run<P>]) {
   claim live_at(score, runs.flat_map(run => run.draws))
     == runs.sum(run => live_at(score, run.draws))
