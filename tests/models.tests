@@ -18,6 +18,22 @@ pub fn on_unit_line(settings: Settings, score: fn(F64) -> F64) -> Run<F64> {
 // Its evidence is 1.
 pub fn bell(x: F64) -> F64 { log_normal(x, 0.4, 0.02) }
 
+// Its evidence is 1. The score is -1e30 outside a box that fills a 625th of the prior.
+pub fn boxed(seed: Int) -> Run<List<F64>> {
+  nested.sample(
+    Settings { dimensions: 4, seed },
+    uniforms => copy uniforms,
+    at => {
+      if at.all(x => (x - 0.5).abs() < 0.1) { at.sum(x => log_normal(x, 0.5, 0.02)) } else { -1e30 }
+    },
+  )
+}
+
+// It has nothing to fit, and its log evidence is -2.
+pub fn fixed() -> Run<F64> {
+  nested.sample(Settings { dimensions: 0, seed: 100 }, _ => 0.0, _ => -2.0)
+}
+
 // Returns a run that stopped for the given reason. All but `:no_fit` retire some points first.
 pub fn stopped_by(stop: Stop, seed: Int = 1) -> Run<F64> {
   settings = Settings { dimensions: 1, seed, population: 20, sweeps: 3 }
