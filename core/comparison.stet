@@ -29,6 +29,11 @@ pub fn compare<A: Owned, B: Owned>(first: Run<A>, second: Run<B>) -> Comparison 
     not rests_on_a_false_plateau(first) and not rests_on_a_false_plateau(second)
   }
 
+  // Draws that all have one score say nothing of how well other parameters might fit.
+  claim if succeeds {
+    not saw_only_one_score(first) and not saw_only_one_score(second)
+  }
+
   // Runs that all finished are never refused, however they disagree.
   claim if all_finished(first) and all_finished(second) { succeeds }
 
@@ -66,6 +71,12 @@ spec fn rests_on_a_false_plateau<P: Owned>(run: Run<P>) -> Bool {
     ending.stop != :converged
       and (ending.stop != :plateau or any draw in run.draws { draw.score > ending.best })
   }
+}
+
+// It has parameters to fit, and they made no difference to any draw's score.
+spec fn saw_only_one_score<P: Owned>(run: Run<P>) -> Bool {
+  (every ending in run.endings { ending.settings.dimensions > 0 })
+    and every one in run.draws, other in run.draws { one.score == other.score }
 }
 
 spec fn all_finished<P: Owned>(run: Run<P>) -> Bool {
