@@ -2,7 +2,7 @@
 
 ## Open questions
 - **Is the tolerance absolute or relative?** It's taken as relative, since evidence has no natural scale. The estimated remaining evidence is the best live fit times the volume that's left, divided by the evidence that has been added up so far.
-- **Has a run converged if all its live points tie?** Only if the remaining evidence is below tolerance. Otherwise it stops with `:plateau`, because it can't tell a flat top from a flat floor with a peak that no point has hit. `compare` accepts it all the same, even if the very first points all tied, since a model with nothing to fit ends that way. The stricter choice is to accept that only with 0 dimensions.
+- **Has a run converged if all its live points tie?** Only if the remaining evidence is below tolerance. Otherwise it stops with `:plateau`, because it can't tell a flat top from a flat floor with a peak that no point has hit. `compare` accepts it all the same. A tie among the very first points is a flat start instead (rule 11).
 - **When has a merged run converged?** When each run in it has, by that run's own tolerance. The remaining evidence isn't estimated again for the whole.
 - **Should `compare` accept a merge that holds runs which were cut short?** It does, unless they found better fits that may matter (README.md has the rule). A point that has only touched the foot of a hidden peak can pass for luck. The stricter choice is to refuse any such merge.
 - **Should walks be longer by default?** Thin curved ridges in many dimensions need several times the default `sweeps` before the stated error is right (README.md has figures). The default is kept short because every model would pay for more.
@@ -17,6 +17,8 @@
 7. A score that isn't a number never gets into a result.
 8. The model is never scored more than `max_calls` times.
 9. `compare` refuses a side that has no run which converged or reached a plateau, or in which a run was cut short on a peak that those runs missed.
+10. `compare` never accepts a side that has parameters to fit and whose draws all have one score.
+11. A run's reason is `:flat_start` just when it has 1 or more dimensions and its first points all tied at a score that isn't impossible, whatever its `tolerance` and `max_calls`.
 
 ## Other rules
 - Points tie when their scores are equal as numbers, so 0 and -0 tie, and so do impossible points. Tied draws have equal weights.
@@ -24,5 +26,6 @@
 - A search that `max_calls` cuts short is dropped, though its calls are counted.
 - `prior` is called once more for each draw after the run stops. Those calls don't count toward `max_calls`.
 - A run in which nothing fitted has an infinite error, and `mean` fails with `NoFit`. It can still be merged, and then counts against the evidence.
+- A flat start reports the evidence, error and weights that a flat model would have, so its error is 0. It can be merged like any other run.
 - When `compare` refuses a merge, it gives the reason of the run that got highest.
 - `mean` is never outside the values that it averages, and keeps its precision however far from 0 they are.

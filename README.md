@@ -54,14 +54,15 @@ A setting outside its range is a mistake in the calling program, which won't com
 | `stop` | Meaning |
 |-|-|
 | `:converged` | The best live fit, over all the volume that's left, would add less than `tolerance`. |
-| `:plateau` | All the live points tie. The evidence is right if that's the top. If it may be a flat floor around a small peak, use a larger population. A peak that's narrower than an F64 can resolve may look flat too. |
+| `:plateau` | All the live points tie, after some have retired or with 0 dimensions. The evidence is right if that's the top. But it may still be a flat floor around a small peak, and `compare` can't tell, so if in doubt use a larger population. A peak that's narrower than an F64 can resolve may look flat too. |
+| `:flat_start` | There's at least one dimension, and all the first points tied at a score that isn't impossible. They may all have missed a small region that fits better, so use a larger population. If the score really ignores the parameters, use `dimensions: 0`. |
 | `:no_fit` | All the first points were impossible. The log evidence is negative infinity, and every weight is 0. |
 | `:stuck` | A search couldn't leave its starting point, as when a peak is narrower than an F64 can resolve. |
 | `:out_of_calls` | It reached `max_calls`. |
 
 At any stop, the points that are still live are added to the evidence and the draws.
 
-A run has finished if it converged or reached a plateau, and `compare` needs one that has on each side. A merge may also hold runs that haven't. If one of those got higher than every finished run, the merge is refused, unless the highest finished run converged and the evidence above its best score is estimated at less than its `tolerance`.
+A run has finished if it converged or reached a plateau, and `compare` needs one that has on each side. A flat start hasn't, and counts as a run that was cut short. A merge may also hold runs that haven't finished. If one of those got higher than every finished run, the merge is refused, unless the highest finished run converged and the evidence above its best score is estimated at less than its `tolerance`.
 
 The error covers the randomness in how the volume shrinks. It can't cover a peak that no point found, a run that was cut short, or walks too short to forget where they began. For a model with thin curved ridges or several peaks, see whether the answer holds with more `sweeps` and a larger `population`. With four thin curved ridges in 8 dimensions, runs at the default `sweeps` scattered 2.5 times as far as their errors said, and 1.4 times with `sweeps: 30`.
 
@@ -84,7 +85,8 @@ These are claims of core/run.stet's `sample`, and they see the model as one func
   | `stop` | What's proved |
   |-|-|
   | `:converged` | The population was full, a point that fits had retired, and `remaining` is below `tolerance`. A run never goes on once its full population's estimate is below that. |
-  | `:plateau` | A full population tied, at a score that isn't impossible, and `remaining` isn't below `tolerance`. |
+  | `:plateau` | A full population tied, at a score that isn't impossible, and `remaining` isn't below `tolerance`. Some points had retired, or there are 0 dimensions. |
+  | `:flat_start` | There's at least one dimension, the draws are just the first population, and they tie at a score that isn't impossible. |
   | `:no_fit` | The draws are just the first population, and all are impossible. |
   | `:stuck` | A search came back with nothing. That this only happens when its walk couldn't move is only tested. |
   | `:out_of_calls` | `calls` is `max_calls`, and the population wasn't full. |
@@ -96,6 +98,7 @@ These are claims of core/run.stet's `sample`, and they see the model as one func
 - It has the very same draws as its runs, apart from their weights, and keeps each run's ending. At each score, its population is the sum of theirs.
 - `is_converged` is true just when every run in it converged.
 - `compare` succeeds just when each side got to the top, by the rule above. So a plateau that some draw beats never vouches for a merge, and runs that all finished are never refused. The estimate of the evidence above a score is only tested.
+- `compare` never accepts a side that has parameters to fit and whose draws all have one score.
 - A refusal never gives `:converged` or `:plateau` as its reason, and `log_bayes_factor` is the first log evidence less the second.
 
 The ranges of the settings are checked at run time, wherever the compiler can't prove that a caller keeps to them.

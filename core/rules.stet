@@ -35,7 +35,8 @@ pub spec fn shows_its_reason(scores: [Score], ending: Ending) -> Bool {
   match ending.stop {
     // Something that fits has retired, so there's evidence to measure the remainder against.
     :converged => retired > 0 and scores[retired - 1] > impossible
-    :plateau => retired >= 0
+    :plateau | :flat_start => retired >= 0
+      and (ending.stop == :flat_start) == (ending.settings.dimensions > 0 and retired == 0)
       and every i in retired..scores.size { impossible < scores[i] == scores[retired] }
     :no_fit => retired == 0 and every score in scores { score == impossible }
     :stuck | :out_of_calls => true
@@ -46,7 +47,7 @@ pub spec fn shows_its_reason(scores: [Score], ending: Ending) -> Bool {
 spec fn retired_at_stop(scores: [Score], ending: Ending) -> Int {
   size = ending.settings.population
   match ending.stop {
-    :converged | :plateau | :no_fit => scores.size - size
+    :converged | :plateau | :flat_start | :no_fit => scores.size - size
     // It was being refilled, so the live ones are those that too few others reach to fill it.
     :stuck | :out_of_calls => scores.count(score => fills(scores, score, size))
   }

@@ -32,7 +32,7 @@ pub type Run<P: Owned> {
   claim is_in_order(@draws)
   claim each_beats_its_threshold(@draws)
   claim not @endings.is_empty()
-  claim are_within_reach(scores_of(@draws), @endings)
+  claim are_consistent(scores_of(@draws), @endings)
   claim are_grouped(@layers, scores_of(@draws))
   claim every layer in @layers { layer.population == live_at(layer.score, @draws) }
 
@@ -44,6 +44,19 @@ spec fn is_in_order<P: Owned>(draws: [Draw<P>]) -> Bool {
 
 spec fn each_beats_its_threshold<P: Owned>(draws: [Draw<P>]) -> Bool {
   every draw in draws { beats(draw.score, draw.threshold) }
+}
+
+spec fn are_consistent(scores: [Score], endings: [Ending]) -> Bool {
+  are_within_reach(scores, endings) and vary_if_a_run_climbed(scores, endings)
+}
+
+// A run with parameters to fit can't finish without seeing its score change.
+spec fn vary_if_a_run_climbed(scores: [Score], endings: [Ending]) -> Bool {
+  every ending in endings {
+    if ending.settings.dimensions > 0 and ending.stop is :converged | :plateau {
+      any low in scores, high in scores { low < high }
+    }
+  }
 }
 
 // No score is better than every run's best.
@@ -65,7 +78,7 @@ spec fn unweighted<P: Owned>(draw: Draw<P>) -> (P, Score, Threshold) {
 
 fn weighed<P: Owned>(take draws: List<Draw<P>>, take endings: List<Ending>) -> Run<P> {
   proved require is_in_order(draws), each_beats_its_threshold(draws), not endings.is_empty()
-  proved require are_within_reach(scores_of(draws), endings)
+  proved require are_consistent(scores_of(draws), endings)
 
   claim identical(result.endings, old endings) and result.draws.size == old draws.size
   claim identical(result.draws.map(unweighted), (old draws).map(unweighted))
@@ -142,20 +155,19 @@ fn finish<P: Owned, E>(
   take ending: Ending,
   prior: fn([F64]) -> P fails E,
 ) -> Run<P> fails E {
-  proved require ending.best == population.best
+  proved require rules.is_explored(population, ending)
 
   spec stopped = old population
   spec size = (old ending).settings.population
-  spec is_explored = rules.is_explored(stopped, old ending)
 
   claim if succeeds { identical(result.endings, [old ending]) }
   claim if succeeds {
     is_permutation(result.draws.map(rules.draw_marks), stopped.points().map(rules.point_marks))
   }
 
-  claim if succeeds and is_explored { rules.shrinks_only_at_the_end(result, size) }
-  claim if succeeds and is_explored { rules.shows_its_reason(scores_of(result.draws), old ending) }
-  claim if succeeds and is_explored {
+  claim if succeeds { rules.shrinks_only_at_the_end(result, size) }
+  claim if succeeds { rules.shows_its_reason(scores_of(result.draws), old ending) }
+  claim if succeeds {
     rules.estimates_what_remains(scores_of(result.draws), old ending)
   }
 
@@ -224,8 +236,8 @@ pub fn merge<P: Owned + Copy>(runs: [Run<P>]) -> Run<P> fails MergeError {
   var draws = runs.flat_map(run => run.draws)
   draws.sort_by(draw => draw.score)
   proof permutation_map(draws, runs.flat_map(run => run.draws), unweighted)
-  proof reach_is_pooled(runs)
-  proof reach_ignores_order(draws, runs.flat_map(run => run.draws), endings)
+  proof pooled_runs_are_consistent(runs)
+  proof consistency_ignores_order(draws, runs.flat_map(run => run.draws), endings)
   merged = weighed(draws, endings)
   prove every layer in merged.layers {
     layer.population == runs.sum(run => live_at(layer.score, run.draws))

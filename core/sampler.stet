@@ -39,6 +39,7 @@ pub table Stop | meaning: Str {
   no_fit       | "stopped because none of the first points fits at all"
   stuck        | "stopped because a search for a better point couldn't move"
   out_of_calls | "stopped because it reached max_calls"
+  flat_start   | "stopped because all of the first points have the same score"
 }
 
 // How a run ended.
@@ -53,7 +54,7 @@ pub type Ending {
   pub readonly calls: Int,
 }
   claim if @stop == :converged { @remaining < @settings.tolerance }
-  claim if @stop is :plateau | :no_fit { not (@remaining < @settings.tolerance) }
+  claim if @stop is :plateau | :flat_start | :no_fit { not (@remaining < @settings.tolerance) }
   claim @settings.max_calls is not some(most) or @calls <= most
   claim if @stop == :out_of_calls { @calls == @settings.max_calls }
 
@@ -63,8 +64,9 @@ pub spec fn bears_out(population: Population, settings: Settings, stop: Stop) ->
   is_small = population.remaining() < settings.tolerance
   match stop {
     :converged => live.size == settings.population and is_small
-    :plateau => live.size == settings.population
+    :plateau | :flat_start => live.size == settings.population
       and not is_small
+      and (stop == :flat_start) == (settings.dimensions > 0 and population.retired.is_empty())
       and every point in live { impossible < point.score == population.best }
     :no_fit => live.size == settings.population
       and not is_small
@@ -155,7 +157,7 @@ fn advance<E>(
 
     // Only a full population is judged, since the few that outlive a large tie say little about the
     // best fit.
-    if reason_to_stop(population, settings.tolerance) is some(stop) { return stop }
+    if reason_to_stop(population, settings) is some(stop) { return stop }
     population.retire_worst()
   }
 }
@@ -195,10 +197,13 @@ fn next_point<E>(
   Point { position, score, threshold: none }
 }
 
-fn reason_to_stop(population: Population, tolerance: F64) -> Stop? {
-  claim (result == :converged) == (population.remaining() < tolerance)
+fn reason_to_stop(population: Population, settings: Settings) -> Stop? {
+  claim (result == :converged) == (population.remaining() < settings.tolerance)
 
-  if population.remaining() < tolerance { return :converged }
+  if population.remaining() < settings.tolerance { return :converged }
   if not population.is_level() { return none }
-  if population.best == impossible { :no_fit } else { :plateau }
+  if population.best == impossible { return :no_fit }
+
+  // First points that all tie can't tell a flat model from a floor around a peak that they missed.
+  if settings.dimensions > 0 and population.retired.is_empty() { :flat_start } else { :plateau }
 }

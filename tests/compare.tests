@@ -1,26 +1,11 @@
-import nested { Run, Settings, Unfinished }
+import nested { Run, Settings, Stop, Unfinished }
 import ./models { bell, on_unit_line, small }
 
 // Its log evidence is 0, with no error.
-fn flat() -> Run<F64> { on_unit_line(small(1, seed: -1), _ => 0.0) }
+fn flat() -> Run<F64> { nested.sample(small(0, seed: -1), _ => 0.5, _ => 0.0) }
 
 // It's above 0 on a 5,000th of the line, and its log evidence is 86.9.
 fn spike(x: F64) -> F64 { 100.0 - 1e6 * (x - 0.7).abs() }
-
-test "a run that missed a spike doesn't vouch for one that was cut short on its way up" {
-  has_hill = each(false, true)
-  few = Settings { dimensions: 1, seed: 1, population: 10, sweeps: 1 }
-  many = Settings { dimensions: 1, seed: 2, population: 10_000, max_calls: 10_000 }
-  runs = [few, many].map(settings => {
-    on_unit_line(settings, x => max(spike(x), if has_hill { bell(x) } else { 0.0 }))
-  })
-
-  expect runs[0].endings[0].stop == if has_hill { :converged } else { :plateau }
-  merged = nested.merge(runs)
-  expect 10.0 < merged.log_evidence < 86.9 - 10.0 * merged.error
-  expect nested.compare(merged, flat()) fails Unfinished { stop: :out_of_calls }
-  expect nested.compare(flat(), merged) fails Unfinished { stop: :out_of_calls }
-}
 
 // What a run sees if it misses the spike. None of them gets above 3.
 type Ground = floor | terraces | hill
@@ -33,8 +18,22 @@ fn Ground.score(self, x: F64) -> F64 {
   }
 }
 
-// A scout finishes, but seldom finds the spike. A crowd mostly finds it, but has few calls to
-// climb.
+test "a run that missed a spike doesn't vouch for one that was cut short on its way up" {
+  (ground, stop) = each((Ground.floor, Stop.flat_start), (:terraces, :plateau), (:hill, :converged))
+  few = Settings { dimensions: 1, seed: 1, population: 10, sweeps: 1 }
+  many = Settings { dimensions: 1, seed: 2, population: 10_000, max_calls: 10_000 }
+  runs =
+    [few, many].map(settings => { on_unit_line(settings, x => max(spike(x), ground.score(x))) })
+
+  expect runs[0].endings[0].stop == stop
+  merged = nested.merge(runs)
+  expect 10.0 < merged.log_evidence < 86.9 - 10.0 * merged.error
+  expect nested.compare(merged, flat()) fails Unfinished { stop: :out_of_calls }
+  expect nested.compare(flat(), merged) fails Unfinished { stop: :out_of_calls }
+}
+
+// A scout has no limit on calls, but seldom finds the spike. A crowd mostly finds it, but has few
+// calls to climb.
 type Party = scout | crowd(u8)
 type Parties = List<Party> where 1 <= it.size <= 4
 
@@ -56,7 +55,7 @@ test "whatever is merged, a comparison never leaves out a spike that a run has f
   other = flat()
   comparison = nested.compare(merged, other) catch e {
     // A refusal gives the reason of a run that didn't finish.
-    expect e.stop is :no_fit | :stuck | :out_of_calls
+    expect e.stop is :flat_start | :no_fit | :stuck | :out_of_calls
     expect merged.endings.any(ending => ending.stop == e.stop)
     return
   }

@@ -34,12 +34,14 @@ pub fn fixed() -> Run<F64> {
   nested.sample(Settings { dimensions: 0, seed: 100 }, _ => 0.0, _ => -2.0)
 }
 
-// Returns a run that stopped for the given reason. All but `:no_fit` retire some points first.
+// Returns a run that stopped for the given reason. All but `:flat_start` and `:no_fit` retire some
+// points first.
 pub fn stopped_by(stop: Stop, seed: Int = 1) -> Run<F64> {
   settings = Settings { dimensions: 1, seed, population: 20, sweeps: 3 }
   run = match stop {
     :converged => on_unit_line(settings, bell)
     :plateau => on_unit_line(settings, x => min((8.0 * x).floor(), 5.0))
+    :flat_start => on_unit_line(settings, _ => 1.0)
     :no_fit => on_unit_line(settings, _ => nested.impossible)
     :stuck => on_unit_line(settings, x => -2.0 * (1.0 - x).ln())
     :out_of_calls => on_unit_line(Settings { ..settings, max_calls: 300 }, bell)

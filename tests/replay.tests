@@ -92,10 +92,12 @@ fn PlainRun.nudged(self, from: Int, nudge: F64) -> F64 {
 }
 
 // The reason that a full population has to stop, if any.
-fn PlainRun.reason(self, tolerance: F64) -> Stop? {
-  if @remaining() < tolerance { return :converged }
+fn PlainRun.reason(self, settings: Settings) -> Stop? {
   if @live.all(score => score == nested.impossible) { return :no_fit }
-  if @live.all(score => score == @live[0]) { :plateau } else { none }
+  all_tie = @live.all(score => score == @live[0])
+  if all_tie and @layers.is_empty() and settings.dimensions >= 1 { return :flat_start }
+  if @remaining() < settings.tolerance { return :converged }
+  if all_tie { :plateau } else { none }
 }
 
 fn is_close(a: F64, b: F64) -> Bool { a == b or (a - b).abs() <= 1e-9 * min(a.abs(), b.abs()) }
@@ -108,7 +110,7 @@ fn replay(settings: Settings, model: Model) -> Stop {
     expect draw.threshold.map(bar => F64(bar)) == plain.layers.last()?.score
     plain.live.push(draw.score)
     if plain.live.size == settings.population {
-      reason = plain.reason(settings.tolerance)
+      reason = plain.reason(settings)
       if reason is none { plain.retire() }
     }
   }
@@ -117,7 +119,7 @@ fn replay(settings: Settings, model: Model) -> Stop {
   expect is_close(ending.remaining, plain.remaining())
   expect plain.live.max() == F64(ending.best)
   match ending.stop {
-    :converged | :plateau | :no_fit => expect reason == ending.stop
+    :converged | :plateau | :flat_start | :no_fit => expect reason == ending.stop
     :stuck => expect reason is none and model == :needle
     :out_of_calls => expect reason is none and ending.calls == settings.max_calls
   }
@@ -151,7 +153,7 @@ test "a plain replay agrees with a run, at each kind of stop" {
     (:hill, none, :converged),
     (:island, none, :converged),
     (:terraces, none, :plateau),
-    (:flat, 12, :plateau),
+    (:flat, 12, :flat_start),
     (:nowhere, 12, :no_fit),
     (:needle, none, :stuck),
     (:hill, 12, :out_of_calls),

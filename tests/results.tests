@@ -42,7 +42,7 @@ test "a run is compared just when it converged or reached a plateau, on either s
       expect nested.compare(run, other).log_bayes_factor == run.log_evidence - other.log_evidence
       expect nested.compare(other, run).log_bayes_factor == other.log_evidence - run.log_evidence
     }
-    :no_fit | :stuck | :out_of_calls => {
+    :flat_start | :no_fit | :stuck | :out_of_calls => {
       expect nested.compare(run, other) fails Unfinished { stop }
       expect nested.compare(other, run) fails Unfinished { stop }
     }

@@ -7,6 +7,7 @@ pub proof fn follow_from_the_points<P: Owned>(
   points: [Point],
   ending: Ending,
 ) {
+  require is_explored(stopped, ending)
   require are_at(run.draws, points),
     stopped.ends_as(points),
     is_permutation(points, stopped.points())
@@ -14,24 +15,20 @@ pub proof fn follow_from_the_points<P: Owned>(
   spec size = ending.settings.population
 
   claim is_permutation(run.draws.map(draw_marks), stopped.points().map(point_marks))
-  claim if is_explored(stopped, ending) {
-    shrinks_only_at_the_end(run, size)
-      and shows_its_reason(scores_of(run.draws), ending)
-      and estimates_what_remains(scores_of(run.draws), ending)
-  }
+  claim shrinks_only_at_the_end(run, size)
+    and shows_its_reason(scores_of(run.draws), ending)
+    and estimates_what_remains(scores_of(run.draws), ending)
 
   prove identical(run.draws.map(draw_marks), points.map(point_marks))
   prove identical(scores_of(run.draws), points.map(point => point.score))
-  if is_explored(stopped, ending) {
-    reason_is_shown(stopped, points, ending)
-    remaining_is_estimated(stopped, points, ending)
-    prove every layer in run.layers {
-      layer.population == min(size, run.draws.count(draw => draw.score >= layer.score))
-    } by {
-      counts_are_the_points(run.draws, points, layer.score)
-      layer_has_a_point(run.layers, points, layer)
-      population_only_shrinks_at_the_end(stopped, points, size, layer.score)
-    }
+  reason_is_shown(stopped, points, ending)
+  remaining_is_estimated(stopped, points, ending)
+  prove every layer in run.layers {
+    layer.population == min(size, run.draws.count(draw => draw.score >= layer.score))
+  } by {
+    counts_are_the_points(run.draws, points, layer.score)
+    layer_has_a_point(run.layers, points, layer)
+    population_only_shrinks_at_the_end(stopped, points, size, layer.score)
   }
 }
 

@@ -29,8 +29,8 @@ proof fn live_ignores_order_and_weights<P: Owned>(score: Score, a: [Draw<P>], b:
     == a.map(unweighted).count(draw => beats(score, draw.2) and draw.1 >= score)
 }
 
-proof fn reach_is_pooled<P: Owned>(runs: [Run<P>]) {
-  claim are_within_reach(
+proof fn pooled_runs_are_consistent<P: Owned>(runs: [Run<P>]) {
+  claim are_consistent(
     scores_of(runs.flat_map(run => run.draws)),
     runs.flat_map(run => run.endings),
   )
@@ -38,8 +38,8 @@ proof fn reach_is_pooled<P: Owned>(runs: [Run<P>]) {
   if runs.size > 0 {
     earlier = runs[..runs.size - 1]
     last = runs[runs.size - 1]
-    reach_is_pooled(earlier)
-    reach_joins(
+    pooled_runs_are_consistent(earlier)
+    consistency_joins(
       earlier.flat_map(run => run.draws),
       earlier.flat_map(run => run.endings),
       last.draws,
@@ -48,14 +48,14 @@ proof fn reach_is_pooled<P: Owned>(runs: [Run<P>]) {
   }
 }
 
-proof fn reach_joins<P: Owned>(a: [Draw<P>], of_a: [Ending], b: [Draw<P>], of_b: [Ending]) {
-  require are_within_reach(scores_of(a), of_a), are_within_reach(scores_of(b), of_b)
+proof fn consistency_joins<P: Owned>(a: [Draw<P>], of_a: [Ending], b: [Draw<P>], of_b: [Ending]) {
+  require are_consistent(scores_of(a), of_a), are_consistent(scores_of(b), of_b)
 
-  claim are_within_reach(scores_of(a + b), of_a + of_b)
+  claim are_consistent(scores_of(a + b), of_a + of_b)
 }
 
-proof fn reach_ignores_order<P: Owned>(a: [Draw<P>], b: [Draw<P>], endings: [Ending]) {
-  require is_permutation(a, b), are_within_reach(scores_of(b), endings)
+proof fn consistency_ignores_order<P: Owned>(a: [Draw<P>], b: [Draw<P>], endings: [Ending]) {
+  require is_permutation(a, b), are_consistent(scores_of(b), endings)
 
-  claim are_within_reach(scores_of(a), endings)
+  claim are_consistent(scores_of(a), endings)
 }
