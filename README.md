@@ -86,7 +86,7 @@ These are claims of core/run.stet's `sample`, and they see the model as one func
   |-|-|
   | `:converged` | The population was full, a point that fits had retired, and `remaining` is below `tolerance`. A run never goes on once its full population's estimate is below that. |
   | `:plateau` | A full population tied, at a score that isn't impossible, and `remaining` isn't below `tolerance`. Some points had retired, or there are 0 dimensions. |
-  | `:flat_start` | There's at least one dimension, the draws are just the first population, and they tie at a score that isn't impossible. |
+  | `:flat_start` | There's at least one dimension, the draws are just the first population, and they tie at a score that isn't impossible. Every run whose first points tie like that, with at least one dimension, gives this reason. |
   | `:no_fit` | The draws are just the first population, and all are impossible. |
   | `:stuck` | A search came back with nothing. That this only happens when its walk couldn't move is only tested. |
   | `:out_of_calls` | `calls` is `max_calls`, and the population wasn't full. |

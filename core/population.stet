@@ -51,6 +51,17 @@ pub spec fn Population.was_refilled_to(self, size: Size) -> Bool {
     and every point in @retired { live_at(point.score, @points()) == size }
 }
 
+// Says that nothing has retired, unless the first points had different scores.
+pub spec fn Population.never_left_a_level_start(self) -> Bool {
+  @retired.is_empty() or first_ones_differ(@points())
+}
+
+pub spec fn first_ones_differ(points: [Point]) -> Bool {
+  any one in points, other in points {
+    one.threshold is none and other.threshold is none and one.score != other.score
+  }
+}
+
 fn is_worse(a: Point, b: Point) -> Bool { a.score < b.score }
 
 pub fn Population.new() -> Population {
@@ -69,6 +80,7 @@ pub fn Population.add(edit self, take point: Point) {
   claim is_permutation(@points(), (old self).points() + [old point])
   claim identical(@retired, old @retired) and identical(@threshold, old @threshold)
   claim identical(@tally, old @tally)
+  claim if (old self).never_left_a_level_start() { @never_left_a_level_start() }
   claim every earlier in @retired {
     live_at(earlier.score, @points()) == live_at(earlier.score, (old self).points())
   }
@@ -88,6 +100,9 @@ pub fn Population.retire_worst(edit self) {
   claim identical(@retired[..old @retired.size], old @retired)
   claim every i in old @retired.size..@retired.size { @threshold == @retired[i].score }
   claim if (old self).was_refilled_to(old @heap.size) { @was_refilled_to(old @heap.size) }
+  claim if (old self).never_left_a_level_start() and not (old self).is_level() {
+    @never_left_a_level_start()
+  }
 
   population = @heap.size
   tied = pop_worst(edit @heap)

@@ -4,7 +4,7 @@ part proofs/rules
 import ./layers { Threshold, beats }
 import ./population { Point, Population }
 import ./run { Draw, Run, are_at, scores_of }
-import ./sampler { Ending, Stop, bears_out }
+import ./sampler { Ending, Settings, Stop, bears_out }
 import ./tally { Score, impossible, tally_of }
 
 // What a draw keeps of its point, apart from the parameters that the position maps to.
@@ -18,6 +18,7 @@ pub spec fn draw_marks<P: Owned>(draw: Draw<P>) -> (Score, Threshold) {
 pub spec fn is_explored(stopped: Population, ending: Ending) -> Bool {
   bears_out(stopped, ending.settings, ending.stop)
     and stopped.was_refilled_to(ending.settings.population)
+    and stopped.never_left_a_level_start()
     and identical(ending.remaining, stopped.remaining())
     and identical(ending.best, stopped.best)
 }
@@ -40,6 +41,13 @@ pub spec fn shows_its_reason(scores: [Score], ending: Ending) -> Bool {
       and every i in retired..scores.size { impossible < scores[i] == scores[retired] }
     :no_fit => retired == 0 and every score in scores { score == impossible }
     :stuck | :out_of_calls => true
+  }
+}
+
+// There are parameters to fit, and the first points, which have no threshold, all tie and fit.
+pub spec fn started_flat<P: Owned>(draws: [Draw<P>], settings: Settings) -> Bool {
+  settings.dimensions >= 1 and every one in draws, other in draws {
+    if one.threshold is none and other.threshold is none { impossible < one.score == other.score }
   }
 }
 

@@ -130,6 +130,10 @@ pub fn sample<P: Owned, E>(
   }
 
   claim if succeeds {
+    (result.endings[0].stop == :flat_start) == rules.started_flat(result.draws, settings)
+  }
+
+  claim if succeeds {
     // A search is stuck if its walk ends where it began.
     (result.endings[0].stop == :stuck) == a_search_was_stuck()
   } except [prior, score]
@@ -171,10 +175,15 @@ fn finish<P: Owned, E>(
     rules.estimates_what_remains(scores_of(result.draws), old ending)
   }
 
+  claim if succeeds {
+    ((old ending).stop == :flat_start) == rules.started_flat(result.draws, (old ending).settings)
+  }
+
   population.retire_all()
   draws = draws_at(population.retired, prior)
   run = weighed(draws, [ending])
   proof rules.follow_from_the_points(run, stopped, population.retired, old ending)
+  proof rules.flat_start_is_shown(run.draws, stopped, population.retired, old ending)
   run
 }
 

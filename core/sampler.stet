@@ -71,7 +71,7 @@ pub spec fn bears_out(population: Population, settings: Settings, stop: Stop) ->
     :no_fit => live.size == settings.population
       and not is_small
       and every point in live { point.score == impossible }
-    :stuck | :out_of_calls => live.size < settings.population
+    :stuck | :out_of_calls => live.size < settings.population and not population.retired.is_empty()
   }
 }
 
@@ -87,6 +87,7 @@ pub fn explore<E>(settings: Settings, score_at: fn([F64]) -> F64 fails E) -> (Po
 
   claim if succeeds { is_permutation(result.0.points(), points_made()) } except [score_at]
   claim if succeeds { result.0.was_refilled_to(settings.population) }
+  claim if succeeds { result.0.never_left_a_level_start() }
   claim if succeeds { identical(result.1.remaining, result.0.remaining()) }
   claim if succeeds { identical(result.1.best, result.0.best) }
   claim if succeeds { identical(result.1.settings, settings) }
@@ -112,7 +113,9 @@ fn advance<E>(
   score_at: fn([F64]) -> F64 fails E,
 ) -> Stop fails E | BadScore {
   proved require population.live().size <= settings.population
+  proved require population.never_left_a_level_start(), can_fill(population, budget, settings)
 
+  claim if succeeds { population.never_left_a_level_start() }
   claim if succeeds { bears_out(population, settings, result) }
   claim if succeeds { (result == :stuck) == a_search_was_stuck() } except [score_at]
 
@@ -136,10 +139,12 @@ fn advance<E>(
   loop {
     invariant is_under_way(population, old population, settings.population)
     invariant budget.is_charged_since(old budget) and scores_were_good()
+    invariant can_fill(population, budget, settings)
 
     while population.live().size < settings.population {
       invariant is_under_way(population, old population, settings.population)
       invariant budget.is_charged_since(old budget) and scores_were_good()
+      invariant can_fill(population, budget, settings)
 
       // A search that's cut short is dropped, since its point would still be close to its start.
       found = next_point(
@@ -166,7 +171,14 @@ spec fn is_under_way(population: Population, start: Population, size: Size) -> B
   population.live().size <= size
     and (not start.was_refilled_to(size) or population.was_refilled_to(size))
     and is_permutation(population.points(), start.points() + points_made())
+    and population.never_left_a_level_start()
     and not a_search_was_stuck()
+}
+
+// Each first point takes one call, so the budget lasts until they've all been made.
+spec fn can_fill(population: Population, budget: Budget, settings: Settings) -> Bool {
+  budget.max_calls == settings.max_calls
+    and (not population.retired.is_empty() or budget.calls == population.live().size)
 }
 
 // The first points come straight from the prior, and the rest from a search.
@@ -179,6 +191,11 @@ fn next_point<E>(
 ) -> Point? fails E | BadScore | OutOfCalls {
   claim if succeeds and result is some(point) {
     identical(point.threshold, population.threshold) and beats(point.score, point.threshold)
+  }
+
+  claim if population.threshold is none {
+    (fails OutOfCalls) == (old budget.calls == budget.max_calls)
+      and if succeeds { result is not none and budget.calls == old budget.calls + 1 }
   }
 
   claim a_search_was_stuck() == (succeeds and result is none) except [score_at]

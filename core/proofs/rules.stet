@@ -39,6 +39,27 @@ proof fn reason_is_shown(stopped: Population, points: [Point], ending: Ending) {
   claim shows_its_reason(points.map(point => point.score), ending)
 }
 
+pub proof fn flat_start_is_shown<P: Owned>(
+  draws: [Draw<P>],
+  stopped: Population,
+  points: [Point],
+  ending: Ending,
+) {
+  require is_explored(stopped, ending)
+  require are_at(draws, points), is_permutation(points, stopped.points())
+
+  claim (ending.stop == :flat_start) == started_flat(draws, ending.settings)
+
+  if stopped.retired.is_empty() {
+    prove stopped.threshold is none
+    prove ending.stop is :flat_start | :plateau | :no_fit
+    prove every point in points { point.threshold is none }
+    prove draws.size > 0 and draws[0].threshold is none and points[0].threshold is none
+  } else {
+    prove population.first_ones_differ(points)
+  }
+}
+
 proof fn population_only_shrinks_at_the_end(
   stopped: Population,
   points: [Point],
