@@ -19,6 +19,7 @@
 9. `compare` refuses a side that has no run which converged or reached a plateau, or in which a run was cut short on a peak that those runs missed.
 10. `compare` never accepts a side that has parameters to fit and whose draws all have one score.
 11. A run's reason is `:flat_start` just when it has 1 or more dimensions and its first points all tied at a score that isn't impossible, whatever its `tolerance` and `max_calls`.
+12. Each draw's score is the score that the model gave, however low.
 
 ## Other rules
 - Points tie when their scores are equal as numbers, so 0 and -0 tie, and so do impossible points. Tied draws have equal weights.

@@ -105,7 +105,7 @@ The ranges of the settings are checked at run time, wherever the compiler can't 
 
 ## What's only tested
 - All the float arithmetic: how a layer's count and population become a volume, and then the evidence, the error, the weights and the estimate of what remains. So is that none of them is NaN. tests/replay.tests works each out again for runs with every kind of stop, with a plain list. test/calibration.stet runs eight models with known evidence 100 times each, and checks for bias and that the errors match the scatter.
-- That each draw's score is that of its own parameters, and that `BadScore` says where the score was.
+- That each draw's score is the very one that `score` gave for its parameters, however low, and that `BadScore` says where the score was.
 - That slice sampling spreads its points evenly, that `sweeps` sets the length of a walk, and that runs end.
 - That a seed repeats its run, and that runs with different seeds share no points.
 - `mean`, `effective_draws`, a comparison's error, that a refusal's reason is the highest run's, and the messages.

@@ -1,5 +1,5 @@
-import nested { Settings }
-import ./models { bell, expect_evidence, log_normal, on_unit_line, small }
+import nested { Score, Settings }
+import ./models { bell, boxed, expect_evidence, log_normal, on_unit_line, small }
 
 data Pair { x: F64, y: F64 }
 
@@ -20,6 +20,31 @@ test "a bell in a square has the evidence and the posterior that it should" {
 
 test "each draw has the score of its own parameters" {
   expect on_unit_line(small(1), bell).draws.all(draw => draw.score == bell(draw.parameters))
+}
+
+test "a very low score isn't taken for an impossible one" {
+  draws = boxed(seed: 1).draws
+  expect draws.size == 6066 and draws.count(draw => draw.score == -1e30) == 499
+  expect draws.all(draw => draw.score != nested.impossible)
+}
+
+// The model gives one score on each half of the line.
+fn expect_scores_kept(halves: [F64; 2]) {
+  settings = Settings { dimensions: 1, seed: 1, population: 20, sweeps: 1 }
+  draws = on_unit_line(settings, x => halves[Int(x >= 0.5)]).draws
+  expect draws.any(draw => draw.parameters < 0.5) and draws.any(draw => draw.parameters >= 0.5)
+  for draw in draws {
+    expect draw.score.bits() == halves[Int(draw.parameters >= 0.5)].bits()
+  }
+}
+
+test "a draw has the very score that the model gave, whatever that is" (one: Score, other: Score) {
+  expect_scores_kept([one, other])
+}
+
+test "a draw has the very score that the model gave, at every size that an F64 has" {
+  sizes = List.filled_by(308, power => 10.0.powi(power)) + [F64.max_value(), 5e-324, 0.0]
+  for size in sizes { expect_scores_kept([-size, size]) }
 }
 
 test "a seed repeats its run, and another seed doesn't" {
