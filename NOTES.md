@@ -1,11 +1,7 @@
 # Notes
 
 ## Open questions
-- **Is the tolerance absolute or relative?** It's taken as relative, since evidence has no natural scale. The estimated remaining evidence is the best live fit times the volume that's left, divided by the evidence that has been added up so far.
-- **Has a run converged if all its live points tie?** Only if the remaining evidence is below tolerance. Otherwise it stops with `:plateau`, because it can't tell a flat top from a flat floor with a peak that no point has hit. `compare` accepts it all the same. A tie among the very first points is a flat start instead (rule 11).
-- **When has a merged run converged?** When each run in it has, by that run's own tolerance. The remaining evidence isn't estimated again for the whole.
-- **Should `compare` accept a merge that holds runs which were cut short?** It does, unless they found better fits that may matter (README.md has the rule). A point that has only touched the foot of a hidden peak can pass for luck. The stricter choice is to refuse any such merge.
-- **Should walks be longer by default?** Thin curved ridges in many dimensions need several times the default `sweeps` before the stated error is right (README.md has figures). The default is kept short because every model would pay for more.
+None.
 
 ## Rules that must always hold
 1. Retired scores never decrease, in one run or in a merge of several.
@@ -22,6 +18,9 @@
 12. Each draw's score is the score that the model gave, however low.
 
 ## Other rules
+- The tolerance is relative. The estimated remaining evidence is the best live fit times the volume that's left, divided by the evidence that has been added up so far.
+- A full population that all ties has converged if that estimate is below tolerance. Otherwise it's a plateau, apart from a flat start and `:no_fit`.
+- A merge has converged when each of its runs has, by that run's own tolerance. The remaining evidence isn't estimated again for the whole.
 - Points tie when their scores are equal as numbers, so 0 and -0 tie, and so do impossible points. Tied draws have equal weights.
 - Convergence is judged only when the population is full. A run that stops while it's replacing points gives that reason, however little evidence remains.
 - A search that `max_calls` cuts short is dropped, though its calls are counted.
