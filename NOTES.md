@@ -1,7 +1,7 @@
 # Notes
 
 ## Open questions
-None.
+- Should `load` be told how many dimensions to expect? It takes just the text and the mapping, as the ticket asks, so the mapping gets as many numbers as the text says. A mapping that indexes past them panics in the caller's own code, as it could on another model's file. For now, README.md tells the caller to check the count and fail.
 
 ## Rules that must always hold
 1. Retired scores never decrease, in one run or in a merge of several.
@@ -11,11 +11,16 @@ None.
 5. The evidence is right to within about its stated error, if the run finished, found every peak and walked far enough. The weights of the draws add up to 1, to within rounding.
 6. A merge loses no draw, and never counts a run twice.
 7. A score that isn't a number never gets into a result.
-8. The model is never scored more than `max_calls` times.
+8. The model is never scored more than `max_calls` times, counting from the run's very beginning.
 9. `compare` refuses a side that has no run which converged or reached a plateau, or in which a run was cut short on a peak that those runs missed.
 10. `compare` never accepts a side that has parameters to fit and whose draws all have one score.
 11. A run's reason is `:flat_start` just when it has 1 or more dimensions and its first points all tied at a score that isn't impossible, whatever its `tolerance` and `max_calls`.
 12. Each draw's score is the score that the model gave, however low.
+13. However often a run is stopped, saved, read back and carried on, it's exactly the run that would have been made in one go, and the model has been scored the same number of times.
+14. A saved run or merge reads back exactly, and reading never scores the model. Text that's cut short or has a character changed is refused.
+15. No text, even one made by hand, makes reading or carrying on crash, or gives a run whose scores decrease, aren't numbers or don't beat their thresholds.
+16. Carrying on is refused for a merge of two or more runs, then for a looser `tolerance`, then for a `max_calls` below the calls already made, and before anything is scored.
+17. Carrying on a plateau, a flat start, a run with no fit or a stuck one changes only its settings, and scores nothing.
 
 ## Other rules
 - The tolerance is relative. The estimated remaining evidence is the best live fit times the volume that's left, divided by the evidence that has been added up so far.
@@ -23,8 +28,13 @@ None.
 - A merge has converged when each of its runs has, by that run's own tolerance. The remaining evidence isn't estimated again for the whole.
 - Points tie when their scores are equal as numbers, so 0 and -0 tie, and so do impossible points. Tied draws have equal weights.
 - Convergence is judged only when the population is full. A run that stops while it's replacing points gives that reason, however little evidence remains.
-- A search that `max_calls` cuts short is dropped, though its calls are counted.
-- `prior` is called once more for each draw after the run stops. Those calls don't count toward `max_calls`.
+- A search that `max_calls` cuts short gives no draw, though its calls are counted. Carrying on finishes it without making those calls again.
+- `prior` is called once more for each draw after the run stops, and for every draw, old or new, when it's read back or carried on. Those calls don't count toward `max_calls`.
+- A merge of just one run can be carried on, as that run could.
+- Carrying on with no `max_calls` means no limit, whatever limit the run had. A limit may be lower than the old one, if it covers the calls already made.
+- A `tolerance` that isn't above 0 is a mistake in the calling program when carrying on too. An infinite one is refused as looser.
+- A saved run is one line of ASCII, with no line break of its own. Any line breaks after it, LF or CR LF, are ignored.
+- The checksum catches accidents, and isn't a signature. A text that's made by hand is accepted if its points could have made a run that stopped for the reason it gives.
 - A run in which nothing fitted has an infinite error, and `mean` fails with `NoFit`. It can still be merged, and then counts against the evidence.
 - A flat start reports the evidence, error and weights that a flat model would have, so its error is 0. It can be merged like any other run.
 - When `compare` refuses a merge, it gives the reason of the run that got highest.
