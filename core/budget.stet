@@ -1,9 +1,20 @@
 // Counts the times that a model is scored, holds them to a limit, and checks each answer.
+//
+// It also keeps the scores that have been paid for since the last point was made. A search that was
+// cut short is finished by making it again from its start, and gets those scores back for free.
 import ./tally { Score }
 
 // It can't be copied, since the calls that were charged to a copy would go uncounted.
-pub unique type Budget { pub readonly max_calls: Size?, pub readonly calls: Int }
+pub unique type Budget {
+  pub readonly max_calls: Size?,
+  pub readonly calls: Int,
+  // The scores that have been paid for toward the next point, in order.
+  pub readonly paid: List<Score>,
+  // How many of them the search has had.
+  pub readonly used: Size,
+}
   claim @max_calls is not some(most) or @calls <= most
+  claim @used <= @paid.size
 
 pub data OutOfCalls {}
 
@@ -14,25 +25,50 @@ BadScore is Shown {
   fn text(self) -> Text { "the score for the uniform numbers {@uniforms} is {@score}" }
 }
 
-pub fn Budget.new(max_calls: Size?) -> Budget { Budget { max_calls, calls: 0 } }
+// `calls` have been made already, and the last of them gave the scores in `paid`.
+pub fn Budget.new(max_calls: Size?, calls: Int = 0, take paid: List<Score> = []) -> Budget {
+  proved require max_calls is not some(most) or calls <= most
+
+  Budget { max_calls, calls, paid, used: 0 }
+}
+
+// Forgets the scores that were paid for, once they've led to a point.
+pub fn Budget.start_next_point(edit self) {
+  @used = 0
+  @paid.clear()
+}
 
 pub fn Budget.score<E>(edit self, position: [F64], score_at: fn([F64]) -> F64 fails E) -> Score
     fails E | BadScore | OutOfCalls {
   // A prior may send 0 or 1 to infinity, so the model never sees them.
   proved require every number in position { 0.0 < number < 1.0 }
 
-  claim (fails OutOfCalls) == (old @calls == @max_calls)
-  claim @calls == old @calls + Int(old @calls != @max_calls)
+  spec is_new = old @used == old @paid.size
+
+  claim (fails OutOfCalls) == (is_new and old @calls == @max_calls)
+  claim @calls == old @calls + Int(is_new and old @calls != @max_calls)
   claim @is_charged_since(old self) except [score_at]
   claim (succeeds or fails OutOfCalls(_)) == scores_were_good() except [score_at]
-  claim if succeeds {
+  claim if succeeds and is_new {
     any ask_model returned score { identical(score, F64(result)) }
   } except [score_at]
 
-  if @calls == @max_calls { fail OutOfCalls {} }
-  @calls += 1
-  score = ask_model(position, score_at)
-  Score.of(score) else fail BadScore { uniforms: position, score }
+  // Each score is kept, and one that was paid for comes back in its turn.
+  claim if succeeds {
+    @used == old @used + 1 and identical(result, @paid[old @used])
+  }
+
+  claim identical(@paid, if succeeds and is_new { old @paid + [result] } else { old @paid })
+
+  if @used == @paid.size {
+    if @calls == @max_calls { fail OutOfCalls {} }
+    @calls += 1
+    score = ask_model(position, score_at)
+    @paid.push(Score.of(score) else fail BadScore { uniforms: position, score })
+  }
+
+  @used += 1
+  @paid[@used - 1]
 }
 
 // A claim can't count a closure's calls, so the model is only called through this.

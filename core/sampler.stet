@@ -158,6 +158,7 @@ fn advance<E>(
       }
 
       population.add(found else return :stuck)
+      budget.start_next_point()
     }
 
     // Only a full population is judged, since the few that outlive a large tie say little about the
