@@ -4,7 +4,7 @@ part proofs/rules
 import ./layers { Threshold, beats }
 import ./population { Point, Population }
 import ./run { Draw, Run, are_at, scores_of }
-import ./sampler { Ending, Settings, Stop, bears_out }
+import ./sampler { Ending, Settings, Stop, bears_out, is_explored }
 import ./tally { Score, impossible, tally_of }
 
 // What a draw keeps of its point, apart from the parameters that the position maps to.
@@ -12,15 +12,6 @@ pub spec fn point_marks(point: Point) -> (Score, Threshold) { (point.score, poin
 
 pub spec fn draw_marks<P: Owned>(draw: Draw<P>) -> (Score, Threshold) {
   (draw.score, draw.threshold)
-}
-
-// What `explore` says of the population that it returns.
-pub spec fn is_explored(stopped: Population, ending: Ending) -> Bool {
-  bears_out(stopped, ending.settings, ending.stop)
-    and stopped.was_refilled_to(ending.settings.population)
-    and stopped.never_left_a_level_start()
-    and identical(ending.remaining, stopped.remaining())
-    and identical(ending.best, stopped.best)
 }
 
 // The population is full whenever points retire, until too few are left to fill it.

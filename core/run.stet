@@ -2,10 +2,11 @@
 part proofs/run
 
 import ./budget { BadScore, model_calls, scores_were_good }
+import ./journal { Journal }
 import ./layers { Layer, Threshold, are_grouped, beats }
-import ./population { Point, Population }
+import ./population { Point }
 import ./rules
-import ./sampler { Ending, Settings, Stop, a_search_was_stuck, points_made }
+import ./sampler { Ending, Settings, Stop, Stopped, a_search_was_stuck, points_made }
 import ./tally { Score, impossible }
 
 pub data Draw<P: Owned> {
@@ -28,13 +29,26 @@ pub type Run<P: Owned> {
   pub readonly layers: List<Layer>,
   // There's one for each independent run that this is made of.
   pub readonly endings: List<Ending>,
+  // There's one for each ending.
+  journals: List<Journal>,
 }
   claim is_in_order(@draws)
   claim each_beats_its_threshold(@draws)
-  claim not @endings.is_empty()
+  claim not @endings.is_empty() and @journals.size == @endings.size
   claim are_consistent(scores_of(@draws), @endings)
   claim are_grouped(@layers, scores_of(@draws))
   claim every layer in @layers { layer.population == live_at(layer.score, @draws) }
+
+// Runs are equal if all that a caller can read of them is.
+pub Run<P: Owned + Equal> is Equal {
+  fn equals(self, other: Run<P>) -> Bool {
+    @log_evidence == other.log_evidence
+      and @error == other.error
+      and @draws == other.draws
+      and @layers == other.layers
+      and @endings == other.endings
+  }
+}
 
 pub spec fn scores_of<P: Owned>(draws: [Draw<P>]) -> [Score] { draws.map(draw => draw.score) }
 
@@ -76,9 +90,13 @@ spec fn unweighted<P: Owned>(draw: Draw<P>) -> (P, Score, Threshold) {
   (draw.parameters, draw.score, draw.threshold)
 }
 
-fn weighed<P: Owned>(take draws: List<Draw<P>>, take endings: List<Ending>) -> Run<P> {
+fn weighed<P: Owned>(
+  take draws: List<Draw<P>>,
+  take endings: List<Ending>,
+  take journals: List<Journal>,
+) -> Run<P> {
   proved require is_in_order(draws), each_beats_its_threshold(draws), not endings.is_empty()
-  proved require are_consistent(scores_of(draws), endings)
+  proved require are_consistent(scores_of(draws), endings), journals.size == endings.size
 
   claim identical(result.endings, old endings) and result.draws.size == old draws.size
   claim identical(result.draws.map(unweighted), (old draws).map(unweighted))
@@ -100,6 +118,7 @@ fn weighed<P: Owned>(take draws: List<Draw<P>>, take endings: List<Ending>) -> R
     draws,
     layers: weighing.layers,
     endings,
+    journals,
   }
 }
 
@@ -148,42 +167,42 @@ pub fn sample<P: Owned, E>(
   claim if succeeds { scores_were_good() } except [prior, score]
   claim if fails { not scores_were_good() or draws_at failed _ } except [prior, score]
 
-  (stopped, ending) = sampler.explore(settings, uniforms => score(prior(uniforms)))
-  proof permutation_map(stopped.points(), points_made(), rules.point_marks)
-  finish(stopped, ending, prior)
+  stopped = sampler.explore(settings, uniforms => score(prior(uniforms)))
+  proof permutation_map(stopped.population.points(), points_made(), rules.point_marks)
+  finish(stopped, prior)
 }
 
 // Retires the points that were live at the stop, and weighs them with the rest.
-fn finish<P: Owned, E>(
-  take population: Population,
-  take ending: Ending,
-  prior: fn([F64]) -> P fails E,
-) -> Run<P> fails E {
-  proved require rules.is_explored(population, ending)
+fn finish<P: Owned, E>(take stopped: Stopped, prior: fn([F64]) -> P fails E) -> Run<P> fails E {
+  proved require sampler.is_explored(stopped.population, stopped.ending)
 
-  spec stopped = old population
-  spec size = (old ending).settings.population
+  spec at_stop = (old stopped).population
+  spec ending = (old stopped).ending
 
-  claim if succeeds { identical(result.endings, [old ending]) }
+  claim if succeeds { identical(result.endings, [ending]) }
   claim if succeeds {
-    is_permutation(result.draws.map(rules.draw_marks), stopped.points().map(rules.point_marks))
-  }
-
-  claim if succeeds { rules.shrinks_only_at_the_end(result, size) }
-  claim if succeeds { rules.shows_its_reason(scores_of(result.draws), old ending) }
-  claim if succeeds {
-    rules.estimates_what_remains(scores_of(result.draws), old ending)
+    is_permutation(result.draws.map(rules.draw_marks), at_stop.points().map(rules.point_marks))
   }
 
   claim if succeeds {
-    ((old ending).stop == :flat_start) == rules.started_flat(result.draws, (old ending).settings)
+    rules.shrinks_only_at_the_end(result, ending.settings.population)
   }
 
+  claim if succeeds { rules.shows_its_reason(scores_of(result.draws), ending) }
+  claim if succeeds {
+    rules.estimates_what_remains(scores_of(result.draws), ending)
+  }
+
+  claim if succeeds {
+    (ending.stop == :flat_start) == rules.started_flat(result.draws, ending.settings)
+  }
+
+  var population = take stopped.population
   population.retire_all()
   draws = draws_at(population.retired, prior)
-  run = weighed(draws, [ending])
-  proof rules.follow_from_the_points(run, stopped, population.retired, old ending)
-  proof rules.flat_start_is_shown(run.draws, stopped, population.retired, old ending)
+  run = weighed(draws, [stopped.ending], [take stopped.journal])
+  proof rules.follow_from_the_points(run, at_stop, population.retired, ending)
+  proof rules.flat_start_is_shown(run.draws, at_stop, population.retired, ending)
   run
 }
 
@@ -247,7 +266,7 @@ pub fn merge<P: Owned + Copy>(runs: [Run<P>]) -> Run<P> fails MergeError {
   proof permutation_map(draws, runs.flat_map(run => run.draws), unweighted)
   proof pooled_runs_are_consistent(runs)
   proof consistency_ignores_order(draws, runs.flat_map(run => run.draws), endings)
-  merged = weighed(draws, endings)
+  merged = weighed(draws, endings, runs.flat_map(run => run.journals))
   prove every layer in merged.layers {
     layer.population == runs.sum(run => live_at(layer.score, run.draws))
   } by {

@@ -1,6 +1,7 @@
 // The main loop: retire the worst points and replace them, until there's a reason to stop.
 import random { Rng }
 import ./budget { BadScore, Budget, OutOfCalls, model_calls, scores_were_good }
+import ./journal { Journal }
 import ./layers { beats }
 import ./population { Point, Population }
 import ./slice
@@ -55,6 +56,7 @@ pub type Ending {
 }
   claim if @stop == :converged { @remaining < @settings.tolerance }
   claim if @stop is :plateau | :flat_start | :no_fit { not (@remaining < @settings.tolerance) }
+  claim @calls >= @settings.population
   claim @settings.max_calls is not some(most) or @calls <= most
   claim if @stop == :out_of_calls { @calls == @settings.max_calls }
 
@@ -79,35 +81,104 @@ pub spec fn a_search_was_stuck() -> Bool { slice.find_better returned none }
 
 pub spec fn points_made() -> [Point] { next_point.calls.filter_map(call => call.result else none) }
 
-// Returns the population as it was at the stop, with its last points still live.
-pub fn explore<E>(settings: Settings, score_at: fn([F64]) -> F64 fails E) -> (Population, Ending)
-    fails E | BadScore {
-  claim if succeeds { bears_out(result.0, settings, result.1.stop) }
-  claim if succeeds { (result.1.stop == :stuck) == a_search_was_stuck() } except [score_at]
+// A run as it was when it stopped, with its last points still live.
+pub data Stopped { population: Population, ending: Ending, journal: Journal }
 
-  claim if succeeds { is_permutation(result.0.points(), points_made()) } except [score_at]
-  claim if succeeds { result.0.was_refilled_to(settings.population) }
-  claim if succeeds { result.0.never_left_a_level_start() }
-  claim if succeeds { identical(result.1.remaining, result.0.remaining()) }
-  claim if succeeds { identical(result.1.best, result.0.best) }
-  claim if succeeds { identical(result.1.settings, settings) }
-  claim if succeeds { result.1.calls == model_calls() } except [score_at]
+pub spec fn is_explored(stopped: Population, ending: Ending) -> Bool {
+  bears_out(stopped, ending.settings, ending.stop)
+    and stopped.was_refilled_to(ending.settings.population)
+    and stopped.never_left_a_level_start()
+    and identical(ending.remaining, stopped.remaining())
+    and identical(ending.best, stopped.best)
+}
+
+fn stopped_at(
+  take population: Population,
+  take journal: Journal,
+  settings: Settings,
+  stop: Stop,
+  calls: Int,
+) -> Stopped {
+  proved require bears_out(population, settings, stop), bears_out_calls(calls, settings, stop)
+  proved require population.was_refilled_to(settings.population)
+  proved require population.never_left_a_level_start()
+
+  ending = Ending {
+    settings,
+    stop,
+    best: population.best,
+    remaining: population.remaining(),
+    calls,
+  }
+
+  Stopped { population, ending, journal }
+}
+
+fn bears_out_calls(calls: Int, settings: Settings, stop: Stop) -> Bool {
+  calls >= settings.population
+    and (settings.max_calls is not some(most) or calls <= most)
+    and (stop != :out_of_calls or calls == settings.max_calls)
+}
+
+pub fn explore<E>(settings: Settings, score_at: fn([F64]) -> F64 fails E) -> Stopped
+    fails E | BadScore {
+  claim if succeeds { is_explored(result.population, result.ending) }
+  claim if succeeds { (result.ending.stop == :stuck) == a_search_was_stuck() } except [score_at]
+  claim if succeeds { is_permutation(result.population.points(), points_made()) } except [score_at]
+  claim if succeeds { identical(result.ending.settings, settings) }
+  claim if succeeds { result.ending.calls == model_calls() } except [score_at]
   claim succeeds == scores_were_good() except [score_at]
   claim if fails {
     settings.max_calls is not some(most) or model_calls() <= most
   } except [score_at]
 
-  var rng = random.new(settings.seed), population = Population.new()
+  var population = Population.new(), journal = Journal.new(settings.seed)
   var budget = Budget.new(settings.max_calls)
-  stop = advance(edit population, edit rng, edit budget, settings, score_at)
-  remaining = population.remaining()
-  ending = Ending { settings, stop, best: population.best, remaining, calls: budget.calls }
-  (population, ending)
+  stop = advance(edit population, edit journal, edit budget, settings, score_at)
+  journal.paid = budget.paid
+  stopped_at(population, journal, settings, stop, budget.calls)
+}
+
+// Puts a journal's points through a population again, which leaves it just as the run did, down to
+// the order of its live points. Returns none if they couldn't have made a run that ended this way.
+pub fn replay(take journal: Journal, settings: Settings, stop: Stop, calls: Int) -> Stopped? {
+  claim if result is some(stopped) {
+    is_explored(stopped.population, stopped.ending)
+      and identical(stopped.ending.settings, settings)
+      and stopped.ending.stop == stop
+      and stopped.ending.calls == calls
+  }
+
+  if not journal.is_in_cube(settings.dimensions) { return none }
+  if not bears_out_calls(calls, settings, stop) { return none }
+
+  var population = Population.new(), reason: Stop? = none
+  for at, score in journal.scores {
+    invariant population.was_refilled_to(settings.population)
+    invariant population.never_left_a_level_start()
+    invariant reason is not none or population.live().size < settings.population
+    invariant reason is not some(why) or bears_out(population, settings, why)
+
+    threshold = population.threshold
+    if reason is not none or (threshold is some(bar) and score <= bar) { return none }
+    population.add(Point { position: journal.position(at, settings.dimensions), score, threshold })
+    if population.live().size == settings.population {
+      reason = reason_to_stop(population, settings)
+      if reason is none { population.retire_worst() }
+    }
+  }
+
+  was_searching = reason is none and not population.retired.is_empty()
+  if not (if stop is :stuck | :out_of_calls { was_searching } else { reason == stop }) {
+    return none
+  }
+
+  stopped_at(population, journal, settings, stop, calls)
 }
 
 fn advance<E>(
   edit population: Population,
-  edit rng: Rng,
+  edit journal: Journal,
   edit budget: Budget,
   settings: Settings,
   score_at: fn([F64]) -> F64 fails E,
@@ -127,7 +198,7 @@ fn advance<E>(
     population.was_refilled_to(settings.population)
   }
 
-  claim if succeeds and result == :out_of_calls { budget.calls == budget.max_calls }
+  claim if succeeds { bears_out_calls(budget.calls, settings, result) }
   claim budget.is_charged_since(old budget) except [score_at]
   claim succeeds == scores_were_good() except [score_at]
 
@@ -136,6 +207,7 @@ fn advance<E>(
     not (full.remaining() < settings.tolerance)
   } except [score_at]
 
+  var rng = copy journal.rng
   loop {
     invariant is_under_way(population, old population, settings.population)
     invariant budget.is_charged_since(old budget) and scores_were_good()
@@ -146,7 +218,7 @@ fn advance<E>(
       invariant budget.is_charged_since(old budget) and scores_were_good()
       invariant can_fill(population, budget, settings)
 
-      // A search that's cut short is dropped, since its point would still be close to its start.
+      // A search that's cut short gives no point, since that would still be close to its start.
       found = next_point(
         population,
         edit rng,
@@ -157,7 +229,9 @@ fn advance<E>(
         return :out_of_calls
       }
 
-      population.add(found else return :stuck)
+      point = found else return :stuck
+      journal.add(point, rng)
+      population.add(point)
       budget.start_next_point()
     }
 
@@ -179,7 +253,11 @@ spec fn is_under_way(population: Population, start: Population, size: Size) -> B
 // Each first point takes one call, so the budget lasts until they've all been made.
 spec fn can_fill(population: Population, budget: Budget, settings: Settings) -> Bool {
   budget.max_calls == settings.max_calls
-    and (not population.retired.is_empty() or budget.calls == population.live().size)
+    and if population.retired.is_empty() and population.live().size < settings.population {
+      budget.calls == population.live().size and budget.paid.is_empty()
+    } else {
+      budget.calls >= settings.population
+    }
 }
 
 // The first points come straight from the prior, and the rest from a search.
@@ -194,7 +272,7 @@ fn next_point<E>(
     identical(point.threshold, population.threshold) and beats(point.score, point.threshold)
   }
 
-  claim if population.threshold is none {
+  claim if population.threshold is none and (old budget).paid.is_empty() {
     (fails OutOfCalls) == (old budget.calls == budget.max_calls)
       and if succeeds { result is not none and budget.calls == old budget.calls + 1 }
   }

@@ -154,3 +154,7 @@ test "a run is printed with its reason for stopping" {
   merged = nested.merge([bent_coin(), cut_short(4), cut_short(5)])
   expect "{merged}".ends_with(", 1 of 3 converged, 2 of 3 stopped because it reached max_calls")
 }
+
+test "runs can be compared with ==" {
+  expect bent_coin() == bent_coin() and bent_coin() != cut_short(2)
+}

@@ -1,0 +1,34 @@
+// What a run keeps so that it can be carried on: its points in the order that they were made, and
+// how far it had got with the next. Its population, evidence and draws all follow from those.
+import random { Rng }
+import ./population { Point }
+import ./tally { Score }
+
+pub data Journal {
+  // The points' positions, end to end.
+  uniforms: List<F64> = [],
+  scores: List<Score> = [],
+  // The generator as it was before the next point was begun.
+  rng: Rng,
+  // The scores that have been paid for toward that point.
+  paid: List<Score> = [],
+}
+
+pub fn Journal.new(seed: Int) -> Journal { Journal { rng: random.new(seed) } }
+
+// `rng` is the generator once the point has been made.
+pub fn Journal.add(edit self, point: Point, rng: Rng) {
+  @uniforms.extend(point.position)
+  @scores.push(point.score)
+  @rng = rng
+}
+
+// Returns true if each point has this many uniform numbers, all strictly between 0 and 1.
+pub fn Journal.is_in_cube(self, dimensions: Size) -> Bool {
+  @scores.size.checked_mul(dimensions) == @uniforms.size
+    and @uniforms.all(number => 0.0 < number < 1.0)
+}
+
+pub fn Journal.position(self, at: Int, dimensions: Size) -> [F64] {
+  @uniforms[at * dimensions..(at + 1) * dimensions]
+}
