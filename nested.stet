@@ -18,6 +18,7 @@ pub type Stop = sampler.Stop
 pub type Score = tally.Score
 pub type Threshold = layers.Threshold
 pub type BadScore = budget.BadScore
+pub type CarryOnError = run.CarryOnError
 pub type MergeError = run.MergeError
 pub type NoFit = run.NoFit
 pub type Comparison = comparison.Comparison
@@ -41,6 +42,23 @@ pub fn sample<P: Owned, E>(
   }
 
   run.sample(settings, prior, score)
+}
+
+// Returns the run that `sample` would have made with this `tolerance` and `max_calls`, without
+// repeating any call of `score`. So `max_calls` counts from the run's very beginning.
+//
+// `prior` and `score` have to be those that made `earlier`, which nothing can check. It fails for a
+// merge, a looser tolerance, or a `max_calls` below the calls that have been made.
+pub fn carry_on<P: Owned, E>(
+  earlier: Run<P>,
+  prior: fn([F64]) -> P fails E,
+  score: fn(P) -> F64 fails E,
+  tolerance: F64,
+  max_calls: Size? = none,
+) -> Run<P> fails E | BadScore | CarryOnError {
+  require tolerance > 0.0
+
+  run.carry_on(earlier, prior, score, tolerance, max_calls)
 }
 
 // Combines independent runs of one model into one, as if their populations had been pooled. They

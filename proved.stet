@@ -17,6 +17,18 @@ pub fn sample(settings: Settings) -> Run<Parameters> {
   nested.sample(settings, uniforms => Model.prior(uniforms), parameters => Model.score(parameters))
 }
 
+pub fn carry_on(run: Run<Parameters>, tolerance: F64, max_calls: Size?) -> Run<Parameters> {
+  require tolerance > 0.0
+
+  nested.carry_on(
+    run,
+    uniforms => Model.prior(uniforms),
+    parameters => Model.score(parameters),
+    tolerance,
+    max_calls,
+  )
+}
+
 pub fn merge(runs: [Run<Parameters>]) -> Run<Parameters> { nested.merge(runs) }
 
 pub fn compare(first: Run<Parameters>, second: Run<Parameters>) -> Comparison {

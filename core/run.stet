@@ -172,6 +172,44 @@ pub fn sample<P: Owned, E>(
   finish(stopped, prior)
 }
 
+// `looser_tolerance` holds the run's own, and `too_few_calls` the calls that it has made.
+pub type CarryOnError = merged | looser_tolerance(F64) | too_few_calls(Int)
+
+CarryOnError is Shown {
+  fn text(self) -> Text {
+    match self {
+      :merged => "a merge of several runs can't be carried on"
+      :looser_tolerance(own) => "the tolerance is looser than the run's own, which is {own}"
+      :too_few_calls(made) => "max_calls is below the {made} calls that the run has already made"
+    }
+  }
+}
+
+pub fn carry_on<P: Owned, E>(
+  run: Run<P>,
+  prior: fn([F64]) -> P fails E,
+  score: fn(P) -> F64 fails E,
+  tolerance: F64,
+  max_calls: Size?,
+) -> Run<P> fails E | BadScore | CarryOnError {
+  require tolerance > 0.0
+
+  earlier = run.endings[0]
+  if run.endings.size > 1 { fail CarryOnError.merged }
+  if tolerance > earlier.settings.tolerance {
+    fail CarryOnError.looser_tolerance(earlier.settings.tolerance)
+  }
+
+  if max_calls is some(most) and most < earlier.calls {
+    fail CarryOnError.too_few_calls(earlier.calls)
+  }
+
+  settings = Settings { ..earlier.settings, tolerance, max_calls }
+  stopped =
+    sampler.explore_further(earlier, run.journals[0], settings, uniforms => score(prior(uniforms)))
+  finish(stopped, prior)
+}
+
 // Retires the points that were live at the stop, and weighs them with the rest.
 fn finish<P: Owned, E>(take stopped: Stopped, prior: fn([F64]) -> P fails E) -> Run<P> fails E {
   proved require sampler.is_explored(stopped.population, stopped.ending)

@@ -139,6 +139,45 @@ pub fn explore<E>(settings: Settings, score_at: fn([F64]) -> F64 fails E) -> Sto
   stopped_at(population, journal, settings, stop, budget.calls)
 }
 
+// Goes on from where a run stopped. `settings` may only differ from that run's in a tighter
+// `tolerance` and in `max_calls`, so a run that had them from the start would have got this far.
+pub fn explore_further<E>(
+  earlier: Ending,
+  take journal: Journal,
+  settings: Settings,
+  score_at: fn([F64]) -> F64 fails E,
+) -> Stopped fails E | BadScore {
+  proved require settings.population == earlier.settings.population
+  proved require settings.dimensions == earlier.settings.dimensions
+  proved require settings.tolerance <= earlier.settings.tolerance
+  proved require settings.max_calls is not some(most) or earlier.calls <= most
+
+  claim if succeeds { is_explored(result.population, result.ending) }
+  claim if succeeds { identical(result.ending.settings, settings) }
+  claim if succeeds { result.ending.calls == earlier.calls + model_calls() } except [score_at]
+  claim succeeds == scores_were_good() except [score_at]
+  claim if fails {
+    settings.max_calls is not some(most) or earlier.calls + model_calls() <= most
+  } except [score_at]
+
+  claim if earlier.stop is :plateau | :flat_start | :no_fit | :stuck {
+    succeeds and result.ending.stop == earlier.stop and model_calls() == 0
+  } except [score_at]
+
+  var run = replay(journal, earlier.settings, earlier.stop, earlier.calls)
+    else panic("a run's own journal leads to its ending")
+
+  var budget = Budget.new(settings.max_calls, earlier.calls, run.journal.paid)
+  stop = match earlier.stop {
+    :converged | :out_of_calls =>
+      advance(edit run.population, edit run.journal, edit budget, settings, score_at)
+    :plateau | :flat_start | :no_fit | :stuck => earlier.stop
+  }
+
+  run.journal.paid = budget.paid
+  stopped_at(take run.population, take run.journal, settings, stop, budget.calls)
+}
+
 // Puts a journal's points through a population again, which leaves it just as the run did, down to
 // the order of its live points. Returns none if they couldn't have made a run that ended this way.
 pub fn replay(take journal: Journal, settings: Settings, stop: Stop, calls: Int) -> Stopped? {

@@ -1,0 +1,137 @@
+import nested { BadScore, CarryOnError, Settings, Stop }
+import ./pieces { Drawn, Model, evidence, expect_same, numbers }
+
+const five = Settings { dimensions: 5, seed: 1 }
+
+test "a run that was out of calls goes on from the very next call" {
+  first = Model.bell.run(Settings { ..five, max_calls: 100_000 })
+  expect first.endings[0].stop == :out_of_calls and first.draws.size == 1851
+
+  one_more = Model.bell.carry_on(first, max_calls: 100_001)
+  expect one_more.endings[0].calls == 100_001 and one_more.draws.size == 1852
+
+  rest = Model.bell.carry_on(first)
+  expect rest.is_converged() and evidence(rest) == "-0.04 ± 0.15"
+  expect rest.draws.size == 9289 and rest.endings[0].calls == 1_333_558
+  expect_same(rest, Model.bell.run(five))
+}
+
+test "a run that converged too soon goes further at a tighter tolerance" {
+  set_time_limit(120s)
+  settings = Settings { dimensions: 10, seed: 3 }
+  early = Model.spike.run(settings)
+  expect early.is_converged() and evidence(early) == "0.06 ± 0.13"
+  expect early.endings[0].calls == 1_319_474
+
+  partway = Model.spike.carry_on(early, 1e-6, 2_000_000)
+  expect partway.endings[0].stop == :out_of_calls and partway.draws.size == 12_578
+  expect nested.compare(partway, early) fails nested.Unfinished { stop: :out_of_calls }
+
+  whole = Model.spike.carry_on(partway, 1e-6)
+  expect whole.is_converged() and evidence(whole) == "4.39 ± 0.25"
+  expect whole.draws.size == 25_923 and whole.endings[0].calls == 6_199_844
+  expect_same(whole, Model.spike.run(Settings { ..settings, tolerance: 1e-6 }))
+}
+
+test "a level population that had converged is a plateau at a tighter tolerance" {
+  plateau = Model.stairs.run(Settings { dimensions: 1, seed: 1 })
+  loose = Model.stairs.run(Settings { dimensions: 1, seed: 1, tolerance: 20.0 })
+  expect loose.is_converged() and loose.draws == plateau.draws
+
+  tight = Model.stairs.carry_on(loose, 0.01)
+  expect tight.endings[0].stop == :plateau and tight.endings[0].calls == loose.endings[0].calls
+  expect_same(tight, plateau)
+}
+
+test "a run that could go no further only gets new settings" {
+  (model, dimensions, stop) = each(
+    (Model.flat, 0, Stop.plateau),
+    (:flat, 1, :flat_start),
+    (:nowhere, 2, :no_fit),
+    (:stairs, 1, :plateau),
+    (:pole, 1, :stuck),
+  )
+
+  settings = Settings { dimensions, seed: 1, population: 20 }
+  run = model.run(settings)
+  max_calls = each(none, some(Size(run.endings[0].calls)))
+  further = model.carry_on(run, 1e-6, max_calls)
+  expect run.endings[0].stop == stop and further.endings[0].stop == stop
+  expect further.endings[0].calls == run.endings[0].calls
+  expect_same(further, model.run(Settings { ..settings, tolerance: 1e-6, max_calls }))
+}
+
+fn refusal(run: Drawn, tolerance: F64, max_calls: Size?) -> CarryOnError? {
+  _ = nested.carry_on(
+    run,
+    numbers,
+    _ => panic("it was scored"),
+    tolerance,
+    max_calls,
+  ) catch CarryOnError(reason) {
+    return reason
+  }
+
+  none
+}
+
+test "a merge, a looser tolerance and too few calls are refused, in that order" {
+  run = Model.bell.run(Settings { ..five, max_calls: 100_000 })
+  merged = nested.merge([run, Model.bell.run(Settings { ..five, seed: 2, max_calls: 500 })])
+  expect refusal(merged, 0.01, none) == :merged
+  expect refusal(merged, 0.1, 99_999) == :merged
+  expect refusal(run, 0.1, none) == :looser_tolerance(0.01)
+  expect refusal(run, F64.infinity(), none) == :looser_tolerance(0.01)
+  expect refusal(run, 0.1, 99_999) == :looser_tolerance(0.01)
+  expect refusal(run, 0.01, 99_999) == :too_few_calls(100_000)
+  expect refusal(run, 0.01, 0) == :too_few_calls(100_000)
+  expect_same(Model.bell.carry_on(run, 0.01, 100_000), run)
+}
+
+expect "{CarryOnError.merged}" == "a merge of several runs can't be carried on"
+
+expect "{CarryOnError.looser_tolerance(0.01)}"
+  == "the tolerance is looser than the run's own, which is 0.01"
+
+expect "{CarryOnError.too_few_calls(500)}"
+  == "max_calls is below the 500 calls that the run has already made"
+
+const short = Settings { dimensions: 2, seed: 7, population: 10, max_calls: 300 }
+
+test "a merge of one run is carried on as that run" {
+  run = Model.bell.run(short)
+  expect_same(Model.bell.carry_on(nested.merge([run])), Model.bell.carry_on(run))
+}
+
+test "a run that's carried on can't be merged with its earlier self" {
+  run = Model.bell.run(short)
+  expect nested.merge([run, Model.bell.carry_on(run)]) fails :same_seed(7)
+}
+
+type Diverged {}
+
+fn diverge(_at: List<F64>) -> F64 { fail Diverged {} }
+
+test "a run is still good after the model fails while it's carried on" {
+  run = Model.bell.run(short)
+  expect nested.carry_on(run, numbers, diverge, 0.01) fails Diverged {}
+  expect nested.carry_on(run, numbers, _ => F64.nan(), 0.01) fails BadScore { .. }
+  expect_same(Model.bell.carry_on(run), Model.bell.run(Settings { ..short, max_calls: none }))
+}
+
+test "a run in pieces scores the very points that it would in one go, in the same order" {
+  var whole = List<List<F64>>(), pieces = List<List<F64>>()
+  _ = nested.sample(Settings { ..short, max_calls: 1000 }, numbers, at => noted(at, edit whole))
+
+  var run = nested.sample(short, numbers, at => noted(at, edit pieces))
+  for max_calls in 307..=1000 by 7 {
+    run = nested.carry_on(run, numbers, at => noted(at, edit pieces), 0.01, max_calls)
+  }
+
+  expect whole.size == 1000 and pieces == whole
+}
+
+fn noted(at: [F64], edit scored: List<List<F64>>) -> F64 {
+  scored.push(at)
+  Model.mesa.score(at)
+}
