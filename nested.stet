@@ -4,6 +4,7 @@ pub module
 
 import ./core/budget
 import ./core/comparison
+import ./core/envelope
 import ./core/layers
 import ./core/run
 import ./core/sampler
@@ -19,6 +20,7 @@ pub type Score = tally.Score
 pub type Threshold = layers.Threshold
 pub type BadScore = budget.BadScore
 pub type CarryOnError = run.CarryOnError
+pub type LoadError = envelope.LoadError
 pub type MergeError = run.MergeError
 pub type NoFit = run.NoFit
 pub type Comparison = comparison.Comparison
@@ -59,6 +61,15 @@ pub fn carry_on<P: Owned, E>(
   require tolerance > 0.0
 
   run.carry_on(earlier, prior, score, tolerance, max_calls)
+}
+
+// Turns a run or a merge into one line of text, for `load` to read back.
+pub fn save<P: Owned>(kept: Run<P>) -> Text { run.save(kept) }
+
+// Reads back the very run that `save` was given, without scoring the model. `prior` has to be the
+// one that made it, and is called for each draw to rebuild its parameters.
+pub fn load<P: Owned, E>(text: Str, prior: fn([F64]) -> P fails E) -> Run<P> fails E | LoadError {
+  run.load(text, prior)
 }
 
 // Combines independent runs of one model into one, as if their populations had been pooled. They

@@ -2,11 +2,13 @@
 part proofs/run
 
 import ./budget { BadScore, model_calls, scores_were_good }
+import ./envelope { LoadError }
 import ./journal { Journal }
 import ./layers { Layer, Threshold, are_grouped, beats }
 import ./population { Point }
 import ./rules
 import ./sampler { Ending, Settings, Stop, Stopped, a_search_was_stuck, points_made }
+import ./saved { Part }
 import ./tally { Score, impossible }
 
 pub data Draw<P: Owned> {
@@ -343,6 +345,40 @@ fn check_mergeable(endings: [Ending]) fails MergeError {
     if seeds.has(seed) { fail :same_seed(seed) }
     seeds.add(seed)
   }
+}
+
+pub fn save<P: Owned>(run: Run<P>) -> Text {
+  var parts = List<Part>()
+  for at, ending in run.endings {
+    parts.push(Part {
+      settings: ending.settings,
+      stop: ending.stop,
+      calls: ending.calls,
+      journal: run.journals[at],
+    })
+  }
+
+  saved.write(parts)
+}
+
+// Makes each part's run again, and pools them as `merge` does, but without copying any parameters.
+// The sort is stable, so tied draws come in the same order however the merges were nested.
+pub fn load<P: Owned, E>(text: Str, prior: fn([F64]) -> P fails E) -> Run<P> fails E | LoadError {
+  var draws = List<Draw<P>>(), endings = List<Ending>(), journals = List<Journal>()
+  for part in saved.read(text) {
+    stopped = sampler.replay(part.journal, part.settings, part.stop, part.calls)
+      else fail LoadError.inconsistent
+
+    Run { draws: own_draws, endings: own_endings, journals: own_journals, .. } =
+      finish(stopped, prior)
+    draws.append(own_draws)
+    endings.append(own_endings)
+    journals.append(own_journals)
+  }
+
+  check_mergeable(endings) catch _ { fail LoadError.inconsistent }
+  draws.sort_by(draw => draw.score)
+  weighed(draws, endings, journals)
 }
 
 // Returns true if every run that this is made of converged. If not, `endings` says why.

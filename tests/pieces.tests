@@ -51,10 +51,18 @@ pub fn Model.carry_on(self, run: Drawn, tolerance: F64 = 0.01, max_calls: Size? 
   further
 }
 
+// Saves a run and reads it back, and checks that nothing changed.
+pub fn reloaded(run: Drawn) -> Drawn {
+  back = nested.load(nested.save(run), numbers)
+  expect_same(back, run)
+  back
+}
+
 pub fn expect_same(one: Drawn, other: Drawn) {
   expect one.endings == other.endings
   expect one == other
   expect float_bits(one) == float_bits(other)
+  expect nested.save(one) == nested.save(other)
 }
 
 // `==` can't tell 0 from -0.
