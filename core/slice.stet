@@ -51,6 +51,8 @@ pub fn find_better<E>(
 
   first = rng.below(live.size)
   start = live[first]
+  if start.position.is_empty() { return none }
+
   var spot = Spot { position: start.position, score: start.score }
   for _ in 0..sweeps {
     invariant budget.is_charged_since(old budget) and scores_were_good()
