@@ -60,15 +60,18 @@ pub fn Budget.score<E>(edit self, position: [F64], score_at: fn([F64]) -> F64 fa
 
   claim identical(@paid, if succeeds and is_new { old @paid + [result] } else { old @paid })
 
-  if @used == @paid.size {
-    if @calls == @max_calls { fail OutOfCalls {} }
-    @calls += 1
-    score = ask_model(position, score_at)
-    @paid.push(Score.of(score) else fail BadScore { uniforms: position, score })
+  if @used < @paid.size {
+    @used += 1
+    return @paid[@used - 1]
   }
 
+  if @calls == @max_calls { fail OutOfCalls {} }
+  @calls += 1
+  answer = ask_model(position, score_at)
+  score = Score.of(answer) else fail BadScore { uniforms: position, score: answer }
+  @paid.push(score)
   @used += 1
-  @paid[@used - 1]
+  score
 }
 
 // A claim can't count a closure's calls, so the model is only called through this.

@@ -54,13 +54,22 @@ pub fn find_better<E>(
   if start.position.is_empty() { return none }
 
   var spot = Spot { position: start.position, score: start.score }
+  var trial = copy start.position
   for _ in 0..sweeps {
     invariant budget.is_charged_since(old budget) and scores_were_good()
 
     for axis in 0..start.position.size {
-      move_along(edit rng, edit budget, edit spot, axis_window(spot.position, axis), bar, score_at)
+      move_along(
+        edit rng,
+        edit budget,
+        edit spot,
+        edit trial,
+        axis_window(spot.position, axis),
+        bar,
+        score_at,
+      )
       if difference_window(edit rng, live, first) is some(window) {
-        move_along(edit rng, edit budget, edit spot, window, bar, score_at)
+        move_along(edit rng, edit budget, edit spot, edit trial, window, bar, score_at)
       }
     }
   }
@@ -72,8 +81,7 @@ pub fn find_better<E>(
 data Window { direction: List<F64>, low: F64, high: F64 }
 
 fn axis_window(position: [F64], axis: Int) -> Window {
-  var direction = List.filled(position.size, 0.0)
-  direction[axis] = 1.0
+  direction = List.filled_by(position.size, other => if other == axis { 1.0 } else { 0.0 })
   Window { direction, low: -position[axis], high: 1.0 - position[axis] }
 }
 
@@ -94,11 +102,12 @@ fn difference_window(edit rng: Rng, live: [Point], first: Int) -> Window? {
 }
 
 // Tries places in the window, and shrinks it toward the walker after each miss. If it shrinks to
-// nothing, the walker stays where it is.
+// nothing, the walker stays where it is. `trial` is room for one position, to save allocating it.
 fn move_along<E>(
   edit rng: Rng,
   edit budget: Budget,
   edit spot: Spot,
+  edit trial: [F64],
   window: Window,
   bar: Score,
   score_at: fn([F64]) -> F64 fails E,
@@ -108,18 +117,17 @@ fn move_along<E>(
   claim if fails OutOfCalls(_) { budget.calls == budget.max_calls }
   claim (succeeds or fails OutOfCalls(_)) == scores_were_good() except [score_at]
 
-  var low = window.low, high = window.high, position = copy spot.position
+  var low = window.low, high = window.high
   loop {
     step = low + (high - low) * rng.float()
-    for axis, edit number in position {
-      number = spot.position[axis] + step * window.direction[axis]
-    }
+    for axis, edit number in trial { number = spot.position[axis] + step * window.direction[axis] }
 
-    if position == spot.position { return }
-    if position.all(is_inside) {
-      score = budget.score(position, score_at)
+    if trial == spot.position { return }
+    if trial.all(is_inside) {
+      score = budget.score(trial, score_at)
       if score > bar {
-        spot = Spot { position, score }
+        for axis, edit number in spot.position { number = trial[axis] }
+        spot.score = score
         return
       }
     }
