@@ -83,7 +83,9 @@ pub spec fn model_calls() -> Int { ask_model.calls.size }
 
 // Each call of the model has been counted once, and the limit is the same.
 pub spec fn Budget.is_charged_since(self, before: Budget) -> Bool {
-  @calls == before.calls + model_calls() and @max_calls == before.max_calls
+  @calls == before.calls + model_calls()
+    and @calls >= before.calls
+    and @max_calls == before.max_calls
 }
 
 // The model hasn't failed, or answered with NaN or positive infinity.

@@ -196,6 +196,58 @@ pub fn carry_on<P: Owned, E>(
 ) -> Run<P> fails E | BadScore | CarryOnError {
   require tolerance > 0.0
 
+  spec was = run.endings[0]
+  spec is_looser = tolerance > was.settings.tolerance
+  spec is_short = max_calls is some(most) and most < was.calls
+  spec is_refused = run.endings.size > 1 or is_looser or is_short
+
+  // Each refusal has its own reason, the first that applies is given, and nothing has been scored.
+  claim if is_refused { fails and model_calls() == 0 } except [prior, score]
+  claim if fails CarryOnError(reason) {
+    match reason {
+      :merged => run.endings.size > 1
+      :looser_tolerance(_) => run.endings.size == 1 and is_looser
+      :too_few_calls(_) => run.endings.size == 1 and not is_looser and is_short
+    }
+  }
+
+  claim if succeeds {
+    result.endings.size == 1
+      and identical(result.endings[0].settings, Settings { ..was.settings, tolerance, max_calls })
+  }
+
+  // What it returns is a whole run, by the rules that `sample` keeps.
+  claim if succeeds {
+    rules.shrinks_only_at_the_end(result, was.settings.population)
+  }
+
+  claim if succeeds {
+    rules.estimates_what_remains(scores_of(result.draws), result.endings[0])
+  }
+
+  claim if succeeds {
+    rules.shows_its_reason(scores_of(result.draws), result.endings[0])
+  }
+
+  claim if succeeds {
+    (result.endings[0].stop == :flat_start) == rules.started_flat(result.draws, was.settings)
+  }
+
+  // Calls count from the run's very beginning, and even if it fails they've kept to `max_calls`.
+  claim if succeeds { result.endings[0].calls == was.calls + model_calls() } except [prior, score]
+  claim if fails and not is_refused {
+    max_calls is not some(most) or was.calls + model_calls() <= most
+  } except [prior, score]
+
+  // A run that could go no further isn't scored again.
+  claim if was.stop is :plateau | :flat_start | :no_fit | :stuck {
+    model_calls() == 0 and if succeeds { result.endings[0].stop == was.stop }
+  } except [prior, score]
+
+  // A bad score or a failure of the model is never passed over, and nothing else fails it.
+  claim if succeeds { scores_were_good() } except [prior, score]
+  claim if fails { is_refused or not scores_were_good() or draws_at failed _ } except [prior, score]
+
   earlier = run.endings[0]
   if run.endings.size > 1 { fail CarryOnError.merged }
   if tolerance > earlier.settings.tolerance {
@@ -364,20 +416,29 @@ pub fn save<P: Owned>(run: Run<P>) -> Text {
 // Makes each part's run again, and pools them as `merge` does, but without copying any parameters.
 // The sort is stable, so tied draws come in the same order however the merges were nested.
 pub fn load<P: Owned, E>(text: Str, prior: fn([F64]) -> P fails E) -> Run<P> fails E | LoadError {
+  // Whatever the text, the result also keeps Run's own claims.
+  claim if succeeds { are_mergeable(result.endings) }
+
   var draws = List<Draw<P>>(), endings = List<Ending>(), journals = List<Journal>()
   for part in saved.read(text) {
+    invariant are_consistent(scores_of(draws), endings) and each_beats_its_threshold(draws)
+    invariant journals.size == endings.size
+
     stopped = sampler.replay(part.journal, part.settings, part.stop, part.calls)
       else fail LoadError.inconsistent
 
     Run { draws: own_draws, endings: own_endings, journals: own_journals, .. } =
       finish(stopped, prior)
+    proof consistency_joins(draws, endings, own_draws, own_endings)
     draws.append(own_draws)
     endings.append(own_endings)
     journals.append(own_journals)
   }
 
   check_mergeable(endings) catch _ { fail LoadError.inconsistent }
+  spec pooled = draws
   draws.sort_by(draw => draw.score)
+  proof consistency_ignores_order(draws, pooled, endings)
   weighed(draws, endings, journals)
 }
 

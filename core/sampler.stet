@@ -316,6 +316,7 @@ fn next_point<E>(
       and if succeeds { result is not none and budget.calls == old budget.calls + 1 }
   }
 
+  claim if succeeds and result is none { population.threshold is not none }
   claim a_search_was_stuck() == (succeeds and result is none) except [score_at]
   claim if fails OutOfCalls(_) { budget.calls == budget.max_calls }
   claim budget.is_charged_since(old budget) except [score_at]
