@@ -31,7 +31,11 @@ pub fn carry_on(run: Run<Parameters>, tolerance: F64, max_calls: Size?) -> Run<P
 
 pub fn save(run: Run<Parameters>) -> Text { nested.save(run) }
 
-pub fn load(text: Str) -> Run<Parameters> { nested.load(text, uniforms => Model.prior(uniforms)) }
+pub fn load(text: Str) -> Run<Parameters> {
+  claim never panics
+
+  nested.load(text, uniforms => Model.prior(uniforms))
+}
 
 pub fn merge(runs: [Run<Parameters>]) -> Run<Parameters> { nested.merge(runs) }
 

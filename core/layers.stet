@@ -49,17 +49,35 @@ pub spec fn never_decrease(scores: [Score]) -> Bool {
   every i in 0..scores.size, j in 0..i { scores[j] <= scores[i] }
 }
 
+// The population at a score includes all the points that have it.
+pub spec fn tie_was_live(score: Score, scores: [Score], thresholds: [Threshold]) -> Bool {
+  scores.count(other => other == score) <= born_less_retired(score, scores, thresholds)
+}
+
 // The scores are in the order that they retired. The thresholds may be in any order.
 pub fn weigh(scores: [Score], thresholds: [Threshold]) -> Weighing {
   require scores.size == thresholds.size
   proved require never_decrease(scores)
+  proved require every score in scores { tie_was_live(score, scores, thresholds) }
 
+  claim never panics
   claim are_grouped(result.layers, scores)
   claim every layer in result.layers {
     layer.population == born_less_retired(layer.score, scores, thresholds)
   }
 
   var layers = find_layers(scores, thresholds), tally = Tally.new(), log_widths = List<F64>()
+  prove every layer in layers { 1 <= layer.count <= layer.population } by {
+    prove any score in scores { score == layer.score }
+    prove every score in scores {
+      if score == layer.score {
+        born_less_retired(score, scores, thresholds)
+            == born_less_retired(layer.score, scores, thresholds)
+          and scores.count(other => other == score) == layer.count
+      }
+    }
+  }
+
   for edit layer in layers {
     log_widths.push(tally.add_layer(layer.score, layer.count, layer.population))
     layer.log_volume = tally.log_volume

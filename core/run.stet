@@ -104,9 +104,19 @@ fn weighed<P: Owned>(
   claim identical(result.draws.map(unweighted), (old draws).map(unweighted))
   claim identical(scores_of(result.draws), scores_of(old draws))
 
+  prove every score in scores_of(draws) {
+    layers.tie_was_live(score, scores_of(draws), draws.map(draw => draw.threshold))
+  } by {
+    ties_were_live(score, draws)
+  }
+
   weighing = layers.weigh(draws.map(draw => draw.score), draws.map(draw => draw.threshold))
-  weights =
-    weighing.layers.flat_map(layer => { List.filled(layer.count, layer.weight / F64(layer.count)) })
+  var weights = List<F64>()
+  for at, layer in weighing.layers {
+    invariant weights.size == weighing.layers[..at].sum(earlier => earlier.count)
+
+    weights.grow_by(layer.count, layer.weight / F64(layer.count))
+  }
 
   for at, edit draw in draws { draw.weight = weights[at] }
 

@@ -13,6 +13,14 @@ proof fn live_is_born_less_retired<P: Owned>(score: Score, draws: [Draw<P>]) {
   if draws.size > 0 { live_is_born_less_retired(score, draws[..draws.size - 1]) }
 }
 
+proof fn ties_were_live<P: Owned>(score: Score, draws: [Draw<P>]) {
+  require each_beats_its_threshold(draws)
+
+  claim layers.tie_was_live(score, scores_of(draws), draws.map(draw => draw.threshold))
+
+  if draws.size > 0 { ties_were_live(score, draws[..draws.size - 1]) }
+}
+
 proof fn live_is_pooled<P: Owned>(score: Score, runs: [Run<P>]) {
   claim live_at(score, runs.flat_map(run => run.draws))
     == runs.sum(run => live_at(score, run.draws))
