@@ -31,8 +31,8 @@ pub type Run<P: Owned> {
   pub readonly layers: List<Layer>,
   // There's one for each independent run that this is made of.
   pub readonly endings: List<Ending>,
-  // There's one for each ending.
-  journals: List<Journal>,
+  // There's one for each ending. A merge shares them with its runs.
+  journals: List<Frozen<Journal>>,
 }
   claim is_in_order(@draws)
   claim each_beats_its_threshold(@draws)
@@ -95,7 +95,7 @@ spec fn unweighted<P: Owned>(draw: Draw<P>) -> (P, Score, Threshold) {
 fn weighed<P: Owned>(
   take draws: List<Draw<P>>,
   take endings: List<Ending>,
-  take journals: List<Journal>,
+  take journals: List<Frozen<Journal>>,
 ) -> Run<P> {
   proved require is_in_order(draws), each_beats_its_threshold(draws), not endings.is_empty()
   proved require are_consistent(scores_of(draws), endings), journals.size == endings.size
@@ -269,8 +269,12 @@ pub fn carry_on<P: Owned, E>(
   }
 
   settings = Settings { ..earlier.settings, tolerance, max_calls }
-  stopped =
-    sampler.explore_further(earlier, run.journals[0], settings, uniforms => score(prior(uniforms)))
+  stopped = sampler.explore_further(
+    earlier,
+    run.journals[0].value,
+    settings,
+    uniforms => score(prior(uniforms)),
+  )
   finish(stopped, prior)
 }
 
@@ -302,7 +306,7 @@ fn finish<P: Owned, E>(take stopped: Stopped, prior: fn([F64]) -> P fails E) -> 
   var population = take stopped.population
   population.retire_all()
   draws = draws_at(population.retired, prior)
-  run = weighed(draws, [stopped.ending], [take stopped.journal])
+  run = weighed(draws, [stopped.ending], [Frozen.of(take stopped.journal)])
   proof rules.follow_from_the_points(run, at_stop, population.retired, ending)
   proof rules.flat_start_is_shown(run.draws, at_stop, population.retired, ending)
   run
@@ -416,7 +420,7 @@ pub fn save<P: Owned>(run: Run<P>) -> Text {
       settings: ending.settings,
       stop: ending.stop,
       calls: ending.calls,
-      journal: run.journals[at],
+      journal: run.journals[at].value,
     })
   }
 
@@ -429,7 +433,7 @@ pub fn load<P: Owned, E>(text: Str, prior: fn([F64]) -> P fails E) -> Run<P> fai
   // Whatever the text, the result also keeps Run's own claims.
   claim if succeeds { are_mergeable(result.endings) }
 
-  var draws = List<Draw<P>>(), endings = List<Ending>(), journals = List<Journal>()
+  var draws = List<Draw<P>>(), endings = List<Ending>(), journals = List<Frozen<Journal>>()
   for part in saved.read(text) {
     invariant are_consistent(scores_of(draws), endings) and each_beats_its_threshold(draws)
     invariant journals.size == endings.size
