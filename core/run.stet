@@ -212,7 +212,7 @@ pub fn carry_on<P: Owned, E>(
   spec is_refused = run.endings.size > 1 or is_looser or is_short
 
   // Each refusal has its own reason, the first that applies is given, and nothing has been scored.
-  claim if is_refused { fails and model_calls() == 0 } except [prior, score]
+  claim if is_refused { (fails CarryOnError) and model_calls() == 0 } except [prior, score]
   claim if fails CarryOnError(reason) {
     match reason {
       :merged => run.endings.size > 1
