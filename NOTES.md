@@ -34,7 +34,7 @@
 - Carrying on with no `max_calls` means no limit, whatever limit the run had. A limit may be lower than the old one, if it covers the calls already made.
 - A `tolerance` that isn't above 0 is a mistake in the calling program when carrying on too. An infinite one is refused as looser.
 - A saved run is one line of ASCII, with no line break of its own. Any line breaks after it, LF or CR LF, are ignored.
-- The checksum catches accidents, and isn't a signature. A text that's made by hand is accepted if its points could have made a run that stopped for the reason it gives.
+- The checksum catches accidents, and isn't a signature. A text that's made by hand is accepted if its points could have made a run that stopped for the reason it gives, and it has no more than 2^56 calls.
 - A run in which nothing fitted has an infinite error, and `mean` fails with `NoFit`. It can still be merged, and then counts against the evidence.
 - A flat start reports the evidence, error and weights that a flat model would have, so its error is 0. It can be merged like any other run.
 - When `compare` refuses a merge, it gives the reason of the run that got highest.

@@ -31,6 +31,9 @@ demo/main.stet is a longer example, with records as parameters and merged runs. 
 | `sample(settings, prior, score)` | Makes a `Run`. The parameters can be of any type. |
 | `merge(runs)` | Pools runs of one model into a `Run` with a smaller error. It refuses two with the same seed, or with different dimensions. Nothing else tells it that two models differ. |
 | `compare(first, second)` | Returns the `log_bayes_factor` and its `error`. It fails with `Unfinished` unless each side got to the top (see below). The error supposes that the two sides have different seeds. |
+| `save(run)` | Turns a run or a merge into one line of text. |
+| `load(text, prior)` | Reads it back, the same to the last bit, without scoring the model. |
+| `carry_on(run, prior, score, tolerance, max_calls)` | Returns the run that `sample` would have made with that `tolerance` and `max_calls`, and repeats no call of `score`. Leave `max_calls` out for no limit. |
 | `run.log_evidence`, `run.error` | The natural log of the evidence, and its standard deviation. |
 | `run.draws` | Every point from worst to best, with its `parameters`, `score`, `weight`, and the `threshold` that it had to beat. |
 | `run.mean(quantity)`, `run.effective_draws()` | A posterior mean, and how many equal draws the weighted ones are worth. |
@@ -66,10 +69,73 @@ A run has finished if it converged or reached a plateau, and `compare` needs one
 
 The error covers the randomness in how the volume shrinks. It can't cover a peak that no point found, a run that was cut short, or walks too short to forget where they began. For a model with thin curved ridges or several peaks, see whether the answer holds with more `sweeps` and a larger `population`. With four thin curved ridges in 8 dimensions, runs at the default `sweeps` scattered 2.5 times as far as their errors said, and 1.4 times with `sweeps: 30`.
 
+## A long run in pieces
+This program saves its run after every 100,000 calls. If it's killed, run it again, and it goes on from the last save.
+
+```stet
+import io
+import science/nested { Run, Settings }
+
+const file = "run.txt"
+const piece = 100_000
+
+data OtherModel {}
+
+// The file says how many numbers there are, so the mapping checks that.
+fn prior(uniforms: [F64]) -> List<F64> {
+  if uniforms.size != 5 { fail OtherModel {} }
+  uniforms.map(u => 20.0 * u - 10.0)
+}
+
+fn score(parameters: List<F64>) -> F64 { parameters.sum(x => -0.5 * x * x) }
+
+fn saved_or_new() -> Run<List<F64>> {
+  if io.exists(file) { return nested.load(io.read_text(file), prior) }
+  nested.sample(Settings { dimensions: 5, seed: 1, max_calls: piece }, prior, score)
+}
+
+fn main() {
+  var run = saved_or_new()
+  loop {
+    io.save(file, nested.save(run))
+    ending = run.endings[0]
+    if ending.stop != :out_of_calls { break }
+    run = nested.carry_on(run, prior, score, ending.settings.tolerance, ending.calls + piece)
+  }
+
+  Console.print("{run}")
+}
+```
+```
+log evidence -10.43 ± 0.13, converged
+```
+
+`max_calls` and `calls` count from the run's very beginning. A run that converged goes further if a tighter `tolerance` calls for it. A plateau, a flat start, a run with no fit and a stuck one come back with the new settings, and nothing is scored. You still have the old run afterward, but the two have one seed, so they can't be merged.
+
+**Nothing can tell that `prior` or `score` has changed in between.** The text holds uniform numbers and scores, and nothing of the model. If you change either, `load` and `carry_on` give a run that mixes two models, and its evidence is wrong. `prior` gets as many numbers as the text says, so have it check that, as above, if the text might be another model's.
+
+`load` fails if `prior` does, or with a `LoadError`. `carry_on` fails as `sample` does, or with the first `CarryOnError` that applies, before anything is scored.
+
+| `LoadError` | Meaning |
+|-|-|
+| `:not_a_run` | The text doesn't begin as a saved run does. |
+| `:unknown_version(n)` | It names a version of the format other than 1. |
+| `:damaged` | It has been cut short or changed. A line break at its end does no harm. |
+| `:inconsistent` | Its checksum is right, but what it holds isn't a run. |
+
+| `CarryOnError` | Meaning |
+|-|-|
+| `:merged` | It's a merge of two or more runs. Carry each on, and merge them again. |
+| `:looser_tolerance(own)` | `tolerance` is above the run's own. |
+| `:too_few_calls(made)` | `max_calls` is below the calls that have been made. |
+
+A run keeps each draw's uniform numbers and score for this. That's 8 bytes a number in memory and 11 in the text, so 39,834 draws in 30 dimensions are saved in 13 MB.
+
 ## What's proved
 These hold for any settings, and for a model that may answer anything or fail (proved.stet). They're about calls that return or fail, so they don't say that a run ends or never panics.
 
-**In a run or a merge**
+**In a run or a merge,** even one that was carried on, or read from a text made by hand
+- Every score is a number or `impossible`.
 - Retired scores never decrease, and each draw beats its threshold.
 - The layers cover the draws. There's one for each different score, and its `count` is the number of draws with that score, so a tie is never split.
 - A layer's `population` is the number of draws that were live at its score: those whose threshold is below it, and whose own score isn't.
@@ -93,6 +159,19 @@ These are claims of core/run.stet's `sample`, and they see the model as one func
 - `calls` is the number of times that the model was scored, and even a run that fails has kept to `max_calls`. The uniform numbers that are scored are strictly between 0 and 1. These proofs see the calls that go through core/budget.stet. That there are no others is only tested.
 - A run fails if the model fails or gives a score of NaN or positive infinity, and for no other reason.
 
+**In `carry_on`**
+
+As with `sample`, these are claims of the function in core/run.stet.
+- A merge, a looser `tolerance` and too few `max_calls` are refused, in that order, and nothing is scored. Otherwise it fails just if the model fails or gives a bad score.
+- The new run has the old settings, with the given `tolerance` and `max_calls`.
+- Its `calls` are the old run's plus the times that the model was scored, and even if it fails they have kept to `max_calls`.
+- Its populations, `best`, `remaining` and reason for stopping are true of its draws, as for `sample`, leaving out the row for `:stuck`.
+- A plateau, a flat start, a run with no fit and a stuck one keep their reason, and nothing is scored.
+
+**In `load`**
+- No text makes it panic, unless your `prior` does. That leaves out running out of memory.
+- What it returns never has a seed twice, or runs with different dimensions.
+
 **In `merge` and `compare`**
 - A merge succeeds just when it's given at least one run, no seed twice and one number of dimensions. Which error it gives otherwise is only tested.
 - It has the very same draws as its runs, apart from their weights, and keeps each run's ending. At each score, its population is the sum of theirs.
@@ -108,5 +187,8 @@ The ranges of the settings are checked at run time, wherever the compiler can't 
 - That each draw's score is the very one that `score` gave for its parameters, however low, and that `BadScore` says where the score was.
 - That slice sampling spreads its points evenly, that `sweeps` sets the length of a walk, and that runs end.
 - That a seed repeats its run, and that runs with different seeds share no points.
+- That a run in pieces is the run that one go makes, and that a saved run reads back exactly. tests/resuming.tests compares them to the bit, for generated models, limits and tolerances.
+- That text is refused if it's cut short or has a character changed, and with which reason.
+- That no text makes `carry_on` panic. It rebuilds the population from the run's points, and checks on every call that they lead to the run's ending. tests/forged.tests carries on texts that were edited under a right checksum.
 - `mean`, `effective_draws`, a comparison's error, that a refusal's reason is the highest run's, and the messages.
-- Size. test/size.stet runs a population of 100,000, a model of 40 dimensions and a merge of 1,000 runs.
+- Size. test/size.stet runs a population of 100,000, models of 30 and 40 dimensions and a merge of 1,000 runs, and saves each and reads it back.
