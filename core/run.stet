@@ -371,6 +371,7 @@ pub fn merge<P: Owned + Copy>(runs: [Run<P>]) -> Run<P> fails MergeError {
   draws.sort_by(draw => draw.score)
   proof permutation_map(draws, runs.flat_map(run => run.draws), unweighted)
   proof pooled_runs_are_consistent(runs)
+  proof pooled_runs_are_whole(runs)
   proof consistency_ignores_order(draws, runs.flat_map(run => run.draws), endings)
   merged = weighed(draws, endings, runs.flat_map(run => run.journals))
   prove every layer in merged.layers {

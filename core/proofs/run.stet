@@ -56,6 +56,15 @@ proof fn pooled_runs_are_consistent<P: Owned>(runs: [Run<P>]) {
   }
 }
 
+proof fn pooled_runs_are_whole<P: Owned>(runs: [Run<P>]) {
+  spec draws = runs.flat_map(run => run.draws)
+
+  claim each_beats_its_threshold(draws) and draws.size == runs.sum(run => run.draws.size)
+  claim runs.flat_map(run => run.journals).size == runs.flat_map(run => run.endings).size
+
+  if runs.size > 0 { pooled_runs_are_whole(runs[..runs.size - 1]) }
+}
+
 proof fn consistency_joins<P: Owned>(a: [Draw<P>], of_a: [Ending], b: [Draw<P>], of_b: [Ending]) {
   require are_consistent(scores_of(a), of_a), are_consistent(scores_of(b), of_b)
 
