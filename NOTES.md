@@ -1,7 +1,7 @@
 # Notes
 
 ## Open questions
-- Should `load` be told how many dimensions to expect? It takes just the text and the mapping, as the ticket asks, so the mapping gets as many numbers as the text says. A mapping that indexes past them panics in the caller's own code, as it could on another model's file. For now, README.md tells the caller to check the count and fail.
+None.
 
 ## Rules that must always hold
 1. Retired scores never decrease, in one run or in a merge of several.
@@ -18,7 +18,7 @@
 12. Each draw's score is the score that the model gave, however low.
 13. However often a run is stopped, saved, read back and carried on, it's exactly the run that would have been made in one go, and the model has been scored the same number of times.
 14. A saved run or merge reads back exactly, and reading never scores the model. Text that's cut short or has a character changed is refused.
-15. No text, even one made by hand, makes reading or carrying on crash, or gives a run whose scores decrease, aren't numbers or don't beat their thresholds.
+15. No text, even one made by hand, makes reading or carrying on crash, or gives a run whose scores decrease, aren't numbers or don't beat their thresholds. A crash in the caller's own mapping, as when a text has other dimensions than it expects, is the caller's to prevent.
 16. Carrying on is refused for a merge of two or more runs, then for a looser `tolerance`, then for a `max_calls` below the calls already made, and before anything is scored.
 17. Carrying on a plateau, a flat start, a run with no fit or a stuck one changes only its settings, and scores nothing.
 
