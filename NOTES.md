@@ -1,7 +1,7 @@
 # Notes
 
 ## Open questions
-None.
+- Should a merge pass over a run that has the latest one's seed, but isn't a save of it? That happens if a seed is used again with another `population`, `sweeps` or model. The ticket would pass over it, on the ground that the latest has all its work. But here the latest doesn't, so draws would be lost without a word, against rule 6, and they might be the only ones on a peak. For now that list is still refused with `:same_seed`.
 
 ## Rules that must always hold
 1. Retired scores never decrease, in one run or in a merge of several.
@@ -9,7 +9,7 @@ None.
 3. Tied points retire together, and the volume shrinks as it should for a population that loses them all before any is replaced.
 4. A run reports convergence only when the estimated remaining evidence is below tolerance. Any other stop gives its reason.
 5. The evidence is right to within about its stated error, if the run finished, found every peak and walked far enough. The weights of the draws add up to 1, to within rounding.
-6. A merge loses no draw, and never counts a run twice.
+6. A merge loses no draw, and never counts a run twice. So it only passes over a run whose points are all in the run that it uses for that seed, and otherwise refuses the list.
 7. A score that isn't a number never gets into a result.
 8. The model is never scored more than `max_calls` times, counting from the run's very beginning.
 9. `compare` refuses a side that has no run which converged or reached a plateau, or in which a run was cut short on a peak that those runs missed.
@@ -21,6 +21,9 @@ None.
 15. No text, even one made by hand, makes reading or carrying on crash, or gives a run whose scores decrease, aren't numbers or don't beat their thresholds. A crash in the caller's own mapping, as when a text has other dimensions than it expects, is the caller's to prevent.
 16. Carrying on is refused for a merge of two or more runs, then for a looser `tolerance`, then for a `max_calls` below the calls already made, and before anything is scored.
 17. Carrying on a plateau, a flat start, a run with no fit or a stuck one changes only its settings, and scores nothing.
+18. Of the single runs with one seed, a merge uses the latest: the one with the most calls, then the tightest `tolerance`, then the first in the list. The result is exactly the merge of the list without the others. A merge of one run counts as that run, but a seed that comes twice is refused if it's inside a merge of two or more.
+19. If a list has a run, adding saves of it that have fewer calls never changes the merge.
+20. A list with no seed twice has all its runs merged, and spends no time on picking saves.
 
 ## Other rules
 - The tolerance is relative. The estimated remaining evidence is the best live fit times the volume that's left, divided by the evidence that has been added up so far.
@@ -31,6 +34,7 @@ None.
 - A search that `max_calls` cuts short gives no draw, though its calls are counted. Carrying on finishes it without making those calls again.
 - `prior` is called once more for each draw after the run stops, and for every draw, old or new, when it's read back or carried on. Those calls don't count toward `max_calls`.
 - A merge of just one run can be carried on, as that run could.
+- A merge checks the dimensions of every run that it's given, even one that it would pass over, and does so before it looks at the seeds.
 - Carrying on with no `max_calls` means no limit, whatever limit the run had. A limit may be lower than the old one, if it covers the calls already made.
 - A `tolerance` that isn't above 0 is a mistake in the calling program when carrying on too. An infinite one is refused as looser.
 - A saved run is one line of ASCII, with no line break of its own. Any line breaks after it, LF or CR LF, are ignored.
