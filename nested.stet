@@ -74,6 +74,10 @@ pub fn load<P: Owned, E>(text: Str, prior: fn([F64]) -> P fails E) -> Run<P> fai
 
 // Combines independent runs of one model into one, as if their populations had been pooled. They
 // may differ in population, tolerance and why they stopped, and may be merges themselves.
+//
+// Of several saves of one run, it uses the latest: the one with the most calls, then the tightest
+// tolerance, then the first. Any other seed that comes twice is refused, as is one that comes twice
+// and is inside a merge of two or more runs.
 pub fn merge<P: Owned + Copy>(runs: [Run<P>]) -> Run<P> fails MergeError {
   claim same as run.merge
 

@@ -32,3 +32,9 @@ pub fn Journal.is_in_cube(self, dimensions: Size) -> Bool {
 pub fn Journal.position(self, at: Int, dimensions: Size) -> [F64] {
   @uniforms[at * dimensions..(at + 1) * dimensions]
 }
+
+// Returns true if this run began by making all of the other's points, as a later save of it did.
+pub fn Journal.starts_with(self, earlier: Journal) -> Bool {
+  @scores.first_items(earlier.scores.size) == earlier.scores
+    and @uniforms.first_items(earlier.uniforms.size) == earlier.uniforms
+}

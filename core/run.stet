@@ -348,6 +348,48 @@ MergeError is Shown {
 }
 
 pub fn merge<P: Owned + Copy>(runs: [Run<P>]) -> Run<P> fails MergeError {
+  // The first try checks every run's dimensions, and is all that a list with no seed twice needs.
+  pool(runs) catch :same_seed(_) { pool(without_earlier_saves(runs)) }
+}
+
+// A run that only shares the latest one's seed, and has points of its own, isn't a save of it. It
+// stays in the list to be refused, since passing over it would lose those draws.
+fn without_earlier_saves<P: Owned + Copy>(runs: [Run<P>]) -> List<Run<P>> {
+  latest = latest_by_seed(runs)
+  var kept = List<Run<P>>()
+  for at, run in runs {
+    is_earlier_save = run.endings.size == 1
+      and latest.get(run.endings[0].settings.seed) is some(last)
+      and last != at
+      and runs[last].journals[0].value.starts_with(run.journals[0].value)
+
+    if not is_earlier_save { kept.push(run) }
+  }
+
+  kept
+}
+
+// Returns the position of each seed's latest single run.
+fn latest_by_seed<P: Owned>(runs: [Run<P>]) -> Map<Int, Int> {
+  var latest = Map<Int, Int>()
+  for at, run in runs {
+    [ending] = run.endings else continue
+    seed = ending.settings.seed
+    if latest.get(seed) is not some(last) or is_later(ending, runs[last].endings[0]) {
+      latest[seed] = at
+    }
+  }
+
+  latest
+}
+
+fn is_later(one: Ending, other: Ending) -> Bool {
+  if one.calls != other.calls { return one.calls > other.calls }
+  one.settings.tolerance < other.settings.tolerance
+}
+
+// Merges all of the runs, and so refuses any seed that comes twice.
+fn pool<P: Owned + Copy>(runs: [Run<P>]) -> Run<P> fails MergeError {
   claim if succeeds { result.draws.size == runs.sum(run => run.draws.size) }
   claim if succeeds { identical(result.endings, runs.flat_map(run => run.endings)) }
   claim if succeeds { seeds_differ(result.endings) }
@@ -428,7 +470,7 @@ pub fn save<P: Owned>(run: Run<P>) -> Text {
   saved.write(parts)
 }
 
-// Makes each part's run again, and pools them as `merge` does, but without copying any parameters.
+// Makes each part's run again, and merges them as `pool` does, but without copying any parameters.
 // The sort is stable, so tied draws come in the same order however the merges were nested.
 pub fn load<P: Owned, E>(text: Str, prior: fn([F64]) -> P fails E) -> Run<P> fails E | LoadError {
   // Whatever the text, the result also keeps Run's own claims.

@@ -103,9 +103,10 @@ test "a merge of one run is carried on as that run" {
   expect_same(Model.bell.carry_on(nested.merge([run])), Model.bell.carry_on(run))
 }
 
-test "a run that's carried on can't be merged with its earlier self" {
+test "a run that's carried on takes the place of its earlier self in a merge" {
   run = Model.bell.run(short)
-  expect nested.merge([run, Model.bell.carry_on(run)]) fails :same_seed(7)
+  further = Model.bell.carry_on(run)
+  expect_same(nested.merge([run, further]), further)
 }
 
 type Diverged {}

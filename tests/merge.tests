@@ -43,10 +43,10 @@ test "runs that found no fit still count against the evidence" {
   expect_evidence(merged, 0.05.ln())
 }
 
-test "runs that aren't independent, or aren't of one model, are refused" {
+test "no run is counted twice, and runs that aren't of one model are refused" {
   (one, two) = (bell_run(1), bell_run(2))
   expect nested.merge(List<Run<F64>>()) fails :no_runs
-  expect nested.merge([one, two, one]) fails :same_seed(1)
+  expect nested.merge([one, two, one]) == nested.merge([one, two])
   expect nested.merge([nested.merge([one, two]), two]) fails :same_seed(2)
   expect nested.merge([one, on_unit_line(small(2, seed: 3), bell)]) fails :different_dimensions
 }

@@ -1,0 +1,125 @@
+// A merge of a folder of saves uses each seed's latest.
+import nested { Settings }
+import ./pieces { Drawn, Model, evidence, expect_same, numbers, reloaded }
+
+const five = Settings { dimensions: 5, seed: 1 }
+
+// Returns one run as it was at 100,000 calls, at 200,000 and at its end.
+fn three_saves() -> (Drawn, Drawn, Drawn) {
+  a1 = Model.bell.run(Settings { ..five, max_calls: 100_000 })
+  a2 = Model.bell.carry_on(a1, max_calls: 200_000)
+  a = Model.bell.carry_on(a2)
+  expect a1.draws.size == 1851 and a2.draws.size == 2806 and a.endings[0].calls == 1_333_558
+  (a1, a2, a)
+}
+
+fn second_seed() -> Drawn { Model.bell.run(Settings { ..five, seed: 2 }) }
+
+test "saves of one run merge to the latest, in any order" {
+  (a1, a2, a) = three_saves()
+  expect evidence(a) == "-0.04 ± 0.15" and a.draws.size == 9289 and a.is_converged()
+  for runs in [[a1, a2, a], [a1, a, a2], [a2, a1, a], [a2, a, a1], [a, a1, a2], [a, a2, a1]] {
+    expect_same(nested.merge(runs), a)
+  }
+
+  expect_same(nested.merge([a, reloaded(a)]), a)
+}
+
+test "the endings are in the order of the runs that are used" {
+  (a1, _, a) = three_saves()
+  b = second_seed()
+  merged = nested.merge([a1, b, a])
+  expect evidence(merged) == "-0.12 ± 0.10" and merged.draws.size == 18_660
+  expect merged.endings == b.endings + a.endings
+  expect_same(merged, nested.merge([b, a]))
+  for runs in [[a, b, a1], [a, b, a]] { expect nested.merge(runs).endings == a.endings + b.endings }
+}
+
+test "every save of two runs is read back and merged" {
+  var texts = List<Text>()
+  for seed in [1, 2] {
+    var run = Model.bell.run(Settings { ..five, seed, max_calls: 100_000 })
+    texts.push(nested.save(run))
+    while not run.is_converged() {
+      run = Model.bell.carry_on(run, max_calls: run.endings[0].calls + 100_000)
+      texts.push(nested.save(run))
+    }
+  }
+
+  expect texts.size == 28
+  merged = nested.merge(texts.map(text => nested.load(text, numbers)))
+  expect evidence(merged) == "-0.12 ± 0.10" and merged.draws.size == 18_660
+  expect merged.endings.size == 2
+  expect nested.compare(merged, reloaded(merged)).log_bayes_factor == 0.0
+}
+
+test "a merge that leaves one run is carried on, or merged again, as that run" {
+  (a1, a2, a) = three_saves()
+  merged = nested.merge([a2, a1])
+  expect merged.endings.map(ending => ending.stop) == [:out_of_calls] and merged.draws.size == 2806
+
+  further = Model.bell.carry_on(merged)
+  expect further.endings[0].calls - merged.endings[0].calls == 1_133_558
+  expect_same(further, a)
+  expect_same(nested.merge([merged, a]), a)
+}
+
+test "a later save that's out of calls is used in place of one that converged" {
+  converged = Model.spike.run(Settings { dimensions: 10, seed: 3 })
+  expect converged.is_converged() and converged.endings[0].calls == 1_319_474
+
+  merged = nested.merge([converged, Model.spike.carry_on(converged, 1e-6, 2_000_000)])
+  expect merged.endings.map(ending => ending.stop) == [:out_of_calls]
+  expect merged.draws.size == 12_578
+  expect nested.compare(merged, converged) fails nested.Unfinished { stop: :out_of_calls }
+}
+
+test "between saves with equal calls, the tightest tolerance is used" {
+  loose = Model.stairs.run(Settings { dimensions: 1, seed: 1, tolerance: 20.0 })
+  tight = Model.stairs.carry_on(loose, 0.01)
+  expect loose.is_converged() and tight.endings[0].stop == :plateau and tight.draws.size == 1247
+  expect loose.endings[0].calls == 60_041 and tight.endings[0].calls == 60_041
+  for runs in [[loose, tight], [tight, loose]] { expect_same(nested.merge(runs), tight) }
+}
+
+test "a seed that's inside a larger merge, and different dimensions, are still refused" {
+  (a1, _, a) = three_saves()
+  both = nested.merge([a, second_seed()])
+  for runs in [[both, a1], [a1, both], [both, a], [both, both]] {
+    expect nested.merge(runs) fails :same_seed(1)
+  }
+
+  // That holds even of a run with the same seed and fewer calls.
+  for seed in [2, 1] {
+    line = Model.bell.run(Settings { dimensions: 1, seed, max_calls: 1000 })
+    expect nested.merge([a1, a, line]) fails :different_dimensions
+  }
+}
+
+const short = Settings { dimensions: 2, seed: 7, population: 10 }
+
+test "between saves with equal calls and tolerances, the first is used" {
+  free = Model.bell.run(short)
+  limited = Model.bell.carry_on(free, max_calls: 1_000_000)
+  expect free.endings[0].calls == limited.endings[0].calls and free != limited
+  expect_same(nested.merge([free, limited]), free)
+  expect_same(nested.merge([limited, free]), limited)
+}
+
+test "a run that has the latest one's seed but draws of its own is refused, and not lost" {
+  run = Model.bell.run(short)
+  other = each(
+    Model.bell.run(Settings { ..short, population: 11 }),
+    Model.bell.run(Settings { ..short, sweeps: 1 }),
+    // These are the same first points, with other scores.
+    Model.flat.run(short),
+  )
+
+  for runs in [[run, other], [other, run]] { expect nested.merge(runs) fails :same_seed(7) }
+}
+
+test "a run with other settings is passed over if the latest has all its points" {
+  run = Model.bell.run(short)
+  first_points = Model.bell.run(Settings { ..short, population: 4, sweeps: 1, max_calls: 4 })
+  expect_same(nested.merge([first_points, run]), run)
+}
