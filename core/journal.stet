@@ -33,8 +33,17 @@ pub fn Journal.position(self, at: Int, dimensions: Size) -> [F64] {
   @uniforms[at * dimensions..(at + 1) * dimensions]
 }
 
-// Returns true if this run began by making all of the other's points, as a later save of it did.
-pub fn Journal.starts_with(self, earlier: Journal) -> Bool {
-  @scores.first_items(earlier.scores.size) == earlier.scores
-    and @uniforms.first_items(earlier.uniforms.size) == earlier.uniforms
+// Returns true if this run made all of the other's points, in their order, as a later save of it
+// did.
+pub fn Journal.has_points_of(self, other: Journal, dimensions: Size) -> Bool {
+  var found = 0
+  for at, score in @scores {
+    if found == other.scores.size { break }
+    if score == other.scores[found]
+        and @position(at, dimensions) == other.position(found, dimensions) {
+      found += 1
+    }
+  }
+
+  found == other.scores.size
 }

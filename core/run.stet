@@ -361,7 +361,7 @@ fn without_earlier_saves<P: Owned + Copy>(runs: [Run<P>]) -> List<Run<P>> {
     is_earlier_save = run.endings.size == 1
       and latest.get(run.endings[0].settings.seed) is some(last)
       and last != at
-      and runs[last].journals[0].value.starts_with(run.journals[0].value)
+      and has_points_of(runs[last], run)
 
     if not is_earlier_save { kept.push(run) }
   }
@@ -386,6 +386,11 @@ fn latest_by_seed<P: Owned>(runs: [Run<P>]) -> Map<Int, Int> {
 fn is_later(one: Ending, other: Ending) -> Bool {
   if one.calls != other.calls { return one.calls > other.calls }
   one.settings.tolerance < other.settings.tolerance
+}
+
+// Both are single runs, with the same dimensions.
+fn has_points_of<P: Owned>(one: Run<P>, other: Run<P>) -> Bool {
+  one.journals[0].value.has_points_of(other.journals[0].value, one.endings[0].settings.dimensions)
 }
 
 // Merges all of the runs, and so refuses any seed that comes twice.

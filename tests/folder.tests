@@ -122,4 +122,121 @@ test "a run with other settings is passed over if the latest has all its points"
   run = Model.bell.run(short)
   first_points = Model.bell.run(Settings { ..short, population: 4, sweeps: 1, max_calls: 4 })
   expect_same(nested.merge([first_points, run]), run)
+
+  // Both searches land on one number from the generator, but the trio has made a point before it.
+  pair =
+    Model.stairs.run(Settings { dimensions: 1, seed: 2, population: 2, sweeps: 3, max_calls: 5 })
+  trio =
+    Model.stairs.run(Settings { dimensions: 1, seed: 2, population: 3, sweeps: 2, max_calls: 6 })
+  expect pair.draws.size == 3 and trio.draws.size == 4
+  expect_same(nested.merge([pair, trio]), trio)
+}
+
+type Few = Int where 0 <= it <= 2
+
+// With few choices, saves often tie in calls and in tolerance. No `more_calls` means no limit.
+data Save { seed: Few, more_calls: Few?, tightening: Few, is_read_back: Bool, is_merged: Bool }
+type Folder = List<Save> where 1 <= it.size <= 8
+
+fn Save.make(self, model: Model, dimensions: Size) -> Drawn {
+  var run = model.run(Settings {
+    dimensions,
+    seed: @seed,
+    population: 3 + @seed,
+    tolerance: 20.0 / F64(10.pow(@tightening)),
+    sweeps: 1,
+    max_calls: @more_calls.map(more => Size(5 + 30 * more)),
+  })
+
+  if @is_read_back { run = reloaded(run) }
+  if @is_merged { nested.merge([run]) } else { run }
+}
+
+// Picks each seed's latest save as the owner would by hand.
+fn picked_by_hand(runs: [Drawn]) -> List<Drawn> {
+  ranked = List.filled_by(runs.size, at => at).sorted_by(at => {
+    (-runs[at].endings[0].calls, runs[at].endings[0].settings.tolerance, at)
+  })
+
+  var seeds = Set<Int>(), picked = List<Int>()
+  for at in ranked {
+    seed = runs[at].endings[0].settings.seed
+    if not seeds.has(seed) { picked.push(at) }
+    seeds.add(seed)
+  }
+
+  picked.sorted().map(at => runs[at])
+}
+
+test "any folder merges as its latest saves do, whatever larger merge is beside them" (
+  model: Model,
+  dimensions: Few,
+  folder: Folder,
+  has_merge: Bool,
+) {
+  var beside = List<Drawn>()
+  if has_merge {
+    beside.push(nested.merge([8, 9].map(seed => {
+      model.run(Settings { dimensions, seed, population: 3, max_calls: 20 })
+    })))
+  }
+
+  runs = folder.map(save => save.make(model, dimensions))
+  expect_same(nested.merge(beside + runs), nested.merge(beside + picked_by_hand(runs)))
+}
+
+test "a save with fewer calls changes nothing, wherever it's added" (
+  model: Model,
+  dimensions: Few,
+  folder: Folder,
+  which: u8,
+  cut: u8,
+  tightening: Few,
+) {
+  runs = folder.map(save => save.make(model, dimensions))
+  ending = runs[which % runs.size].endings[0]
+  spare = ending.calls - ending.settings.population
+  if spare == 0 { return }
+
+  tolerance = 20.0 / F64(10.pow(tightening))
+  max_calls = Size(ending.calls - 1 - cut % spare)
+  earlier = model.run(Settings { ..ending.settings, tolerance, max_calls })
+  merged = nested.merge(runs)
+  for at in 0..=runs.size {
+    var more = copy runs
+    more.insert(at, earlier)
+    expect_same(nested.merge(more), merged)
+  }
+}
+
+data Stranger { model: Model, seed: Few, extra: Few, sweeps: Few, more_calls: u8 }
+type Strangers = List<Stranger> where 1 <= it.size <= 4
+
+test "whatever runs share a seed, a merge has every draw or is refused" (strangers: Strangers) {
+  runs = strangers.map(one => {
+    population = 2 + one.extra
+    max_calls = Size(population + Int(one.more_calls))
+    one.model.run(Settings {
+      dimensions: 1,
+      seed: one.seed,
+      population,
+      sweeps: 1 + one.sweeps,
+      max_calls,
+    })
+  })
+
+  picked = picked_by_hand(runs)
+  is_whole = runs.all(run => {
+    seed = run.endings[0].settings.seed
+    latest = picked.first_where(own => own.endings[0].settings.seed == seed) else panic("picked")
+    run.draws.all(draw => latest.draws.any(own => {
+      own.parameters == draw.parameters and own.score == draw.score
+    }))
+  })
+
+  if is_whole {
+    expect_same(nested.merge(runs), nested.merge(picked))
+  } else {
+    expect nested.merge(runs) fails :same_seed(_)
+  }
 }
