@@ -36,8 +36,18 @@ pub fn Journal.position(self, at: Int, dimensions: Size) -> [F64] {
 // Returns true if this run made all of the other's points, in their order, as a later save of it
 // did.
 pub fn Journal.has_points_of(self, other: Journal, dimensions: Size) -> Bool {
+  claim if result { @covers(other, dimensions) }
+  claim if @starts_with(other, dimensions) { result }
+
   var found = 0
   for at, score in @scores {
+    invariant 0 <= found <= other.scores.size
+    invariant every i in 0..found {
+      any j in 0..at { @shares_point(j, other, i, dimensions) }
+    }
+
+    invariant if @starts_with(other, dimensions) { found == at }
+
     if found == other.scores.size { break }
     if score == other.scores[found]
         and @position(at, dimensions) == other.position(found, dimensions) {
@@ -46,4 +56,26 @@ pub fn Journal.has_points_of(self, other: Journal, dimensions: Size) -> Bool {
   }
 
   found == other.scores.size
+}
+
+pub spec fn Journal.covers(self, other: Journal, dimensions: Int) -> Bool {
+  every i in 0..other.scores.size {
+    any j in 0..@scores.size { @shares_point(j, other, i, dimensions) }
+  }
+}
+
+pub spec fn Journal.starts_with(self, other: Journal, dimensions: Int) -> Bool {
+  every i in 0..other.scores.size { @shares_point(i, other, i, dimensions) }
+}
+
+spec fn Journal.shares_point(self, own: Int, other: Journal, theirs: Int, dimensions: Int) -> Bool {
+  0 <= own < @scores.size
+    and 0 <= theirs < other.scores.size
+    and @scores[own] == other.scores[theirs]
+    and @numbers(own, dimensions) == other.numbers(theirs, dimensions)
+}
+
+spec fn Journal.numbers(self, at: Int, dimensions: Int) -> [F64] {
+  (start, end) = (at * dimensions, (at + 1) * dimensions)
+  if 0 <= start <= end <= @uniforms.size { @uniforms[start..end] } else { [] }
 }

@@ -1,5 +1,5 @@
 // What a run gives back: the evidence, the weighted draws, and why it stopped.
-part proofs/run
+part proofs/latest, proofs/run
 
 import ./budget { BadScore, model_calls, scores_were_good }
 import ./envelope { LoadError }
@@ -348,22 +348,66 @@ MergeError is Shown {
 }
 
 pub fn merge<P: Owned + Copy>(runs: [Run<P>]) -> Run<P> fails MergeError {
+  spec given = runs.flat_map(run => run.endings)
+  spec used = latest_runs(runs)
+
+  // It's the merge of the runs that are left once the outdated ones are taken out.
+  claim if succeeds { result.draws.size == used.sum(run => run.draws.size) }
+  claim if succeeds { identical(result.endings, used.flat_map(run => run.endings)) }
+  claim if succeeds {
+    is_permutation(result.draws.map(unweighted), used.flat_map(run => run.draws).map(unweighted))
+  }
+
+  claim if succeeds {
+    every layer in result.layers {
+      layer.population == used.sum(run => live_at(layer.score, run.draws))
+    }
+  }
+
+  // A list with no seed twice is merged whole.
+  claim if seeds_differ(given) { identical(used, runs) and succeeds == are_mergeable(given) }
+
+  // Earlier saves never cause a refusal.
+  claim if dimensions_agree(given) and outdated_ones_are_saves(runs) {
+    succeeds == are_mergeable(used.flat_map(run => run.endings))
+  }
+
+  // No run is counted twice, no point is lost, and no run with other dimensions is passed over.
+  claim if succeeds { seeds_differ(result.endings) }
+  claim if succeeds { loses_no_point(runs) }
+  claim if succeeds { dimensions_agree(given) }
+
+  proof distinct_runs_are_latest(runs)
+  proof all_latest_are_used(runs, runs.size)
+
   // The first try checks every run's dimensions, and is all that a list with no seed twice needs.
   pool(runs) catch :same_seed(_) { pool(without_earlier_saves(runs)) }
 }
 
-// A run that only shares the latest one's seed, and has points of its own, isn't a save of it. It
-// stays in the list to be refused, since passing over it would lose those draws.
-fn without_earlier_saves<P: Owned + Copy>(runs: [Run<P>]) -> List<Run<P>> {
+// The runs all have the same dimensions.
+fn without_earlier_saves<P: Owned + Copy>(runs: [Run<P>]) -> List<Run<P>> fails MergeError {
+  claim if succeeds {
+    identical(result, latest_runs(runs)) and loses_no_point(runs)
+  }
+
+  claim if outdated_ones_are_saves(runs) { succeeds }
+
   latest = latest_by_seed(runs)
   var kept = List<Run<P>>()
   for at, run in runs {
-    is_earlier_save = run.endings.size == 1
-      and latest.get(run.endings[0].settings.seed) is some(last)
-      and last != at
-      and has_points_of(runs[last], run)
+    invariant identical(kept, latest_before(runs, at))
+    invariant every i in 0..at { has_its_points_used(runs, i) }
 
-    if not is_earlier_save { kept.push(run) }
+    proof picked_is_latest(latest, runs, at)
+    Settings { seed, dimensions, .. } = run.endings[0].settings
+    if run.endings.size == 1 and latest.get(seed) is some(last) and last != at {
+      // A run that has points of its own only shares the seed, and passing over it would lose them.
+      if not runs[last].journals[0].value.has_points_of(run.journals[0].value, dimensions) {
+        fail :same_seed(seed)
+      }
+    } else {
+      kept.push(run)
+    }
   }
 
   kept
@@ -371,8 +415,12 @@ fn without_earlier_saves<P: Owned + Copy>(runs: [Run<P>]) -> List<Run<P>> {
 
 // Returns the position of each seed's latest single run.
 fn latest_by_seed<P: Owned>(runs: [Run<P>]) -> Map<Int, Int> {
+  claim picks_latest(result, runs, runs.size)
+
   var latest = Map<Int, Int>()
   for at, run in runs {
+    invariant picks_latest(latest, runs, at)
+
     [ending] = run.endings else continue
     seed = ending.settings.seed
     if latest.get(seed) is not some(last) or is_later(ending, runs[last].endings[0]) {
@@ -388,17 +436,13 @@ fn is_later(one: Ending, other: Ending) -> Bool {
   one.settings.tolerance < other.settings.tolerance
 }
 
-// Both are single runs, with the same dimensions.
-fn has_points_of<P: Owned>(one: Run<P>, other: Run<P>) -> Bool {
-  one.journals[0].value.has_points_of(other.journals[0].value, one.endings[0].settings.dimensions)
-}
-
 // Merges all of the runs, and so refuses any seed that comes twice.
 fn pool<P: Owned + Copy>(runs: [Run<P>]) -> Run<P> fails MergeError {
   claim if succeeds { result.draws.size == runs.sum(run => run.draws.size) }
   claim if succeeds { identical(result.endings, runs.flat_map(run => run.endings)) }
   claim if succeeds { seeds_differ(result.endings) }
   claim succeeds == are_mergeable(runs.flat_map(run => run.endings))
+  claim if fails MergeError(reason) { is_why_refused(reason, runs.flat_map(run => run.endings)) }
 
   // It has the very same draws, each as often as its runs had it.
   claim if succeeds {
@@ -432,9 +476,19 @@ fn pool<P: Owned + Copy>(runs: [Run<P>]) -> Run<P> fails MergeError {
 }
 
 spec fn are_mergeable(endings: [Ending]) -> Bool {
-  not endings.is_empty()
-    and seeds_differ(endings)
-    and every ending in endings { ending.settings.dimensions == endings[0].settings.dimensions }
+  not endings.is_empty() and seeds_differ(endings) and dimensions_agree(endings)
+}
+
+spec fn is_why_refused(reason: MergeError, endings: [Ending]) -> Bool {
+  match reason {
+    :no_runs => endings.is_empty()
+    :different_dimensions => not dimensions_agree(endings)
+    :same_seed(_) => dimensions_agree(endings) and not seeds_differ(endings)
+  }
+}
+
+spec fn dimensions_agree(endings: [Ending]) -> Bool {
+  every ending in endings { ending.settings.dimensions == endings[0].settings.dimensions }
 }
 
 spec fn seeds_differ(endings: [Ending]) -> Bool {
@@ -444,6 +498,7 @@ spec fn seeds_differ(endings: [Ending]) -> Bool {
 // Runs with one seed share their points, which would shrink the error for nothing.
 fn check_mergeable(endings: [Ending]) fails MergeError {
   claim succeeds == are_mergeable(endings)
+  claim if fails MergeError(reason) { is_why_refused(reason, endings) }
 
   if endings.is_empty() { fail :no_runs }
   dimensions = endings[0].settings.dimensions
