@@ -41,7 +41,6 @@ pub fn Journal.has_points_of(self, other: Journal, dimensions: Size) -> Bool {
 
   var found = 0
   for at, score in @scores {
-    invariant 0 <= found <= other.scores.size
     invariant every i in 0..found {
       any j in 0..at { @shares_point(j, other, i, dimensions) }
     }

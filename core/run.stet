@@ -395,6 +395,7 @@ fn without_earlier_saves<P: Owned + Copy>(runs: [Run<P>]) -> List<Run<P>> fails 
   latest = latest_by_seed(runs)
   var kept = List<Run<P>>()
   for at, run in runs {
+    // The latest runs so far have been kept, and the others have lost nothing.
     invariant identical(kept, latest_before(runs, at))
     invariant every i in 0..at { has_its_points_used(runs, i) }
 

@@ -102,14 +102,7 @@ proof fn first_seeds_differ<P: Owned>(runs: [Run<P>]) {
     }
   }
 
-  if runs.size > 0 {
-    earlier = runs[..runs.size - 1]
-    first_seeds_differ(earlier)
-    before = earlier.flat_map(run => run.endings)
-    prove identical(given, before + runs[runs.size - 1].endings)
-    prove identical(given[before.size], runs[runs.size - 1].endings[0])
-    prove if seeds_differ(given) { seeds_differ(before) }
-  }
+  if runs.size > 0 { first_seeds_differ(runs[..runs.size - 1]) }
 }
 
 proof fn all_latest_are_used<P: Owned>(runs: [Run<P>], end: Int) {
@@ -165,15 +158,9 @@ proof fn same_ones_are_used<P: Owned>(
 
   claim identical(latest_before(more, moved(end, at)), latest_before(runs, end))
 
-  prove outdates(more, moved(later, at), at)
-
   if end > 0 {
     same_ones_are_used(runs, more, at, later, end - 1)
     same_one_is_latest(runs, more, at, later, end - 1)
-  }
-
-  if end == at {
-    prove identical(latest_before(more, at + 1), latest_before(more, at))
   }
 }
 
@@ -187,10 +174,6 @@ proof fn same_one_is_latest<P: Owned>(
   require adds_earlier_save(runs, more, at, later), 0 <= one < runs.size
 
   claim is_latest(more, moved(one, at)) == is_latest(runs, one)
-
-  prove every other in 0..runs.size {
-    outdates(more, moved(other, at), moved(one, at)) == outdates(runs, other, one)
-  }
 
   prove every other in 0..more.size {
     if outdates(more, other, moved(one, at)) {
