@@ -1,4 +1,5 @@
 // Runs a large population, a large tie, many dimensions and a merge of many runs, and saves each.
+// Then it merges a folder that has ten earlier saves of each run in that merge.
 import math { tau }
 import nested { Run, Settings }
 import parallel
@@ -27,18 +28,36 @@ fn thirty_dimensions() -> Run<List<F64>> {
   })
 }
 
+// Returns ten saves of each run, which were made before it ended.
+fn earlier_saves(runs: [Run<List<F64>>]) -> List<Run<List<F64>>> {
+  parallel.filled_by(10 * runs.size, at => {
+    ending = runs[at / 10].endings[0]
+    bell_run(Settings { ..ending.settings, max_calls: Size(ending.calls * (at % 10 + 1) / 11) })
+  })
+}
+
 fn main() -> u8 {
   crowd = bell_run(Settings { dimensions: 2, seed: 1, population: 100_000, sweeps: 2 }, side: 0.25)
   wide = bell_run(Settings { dimensions: 40, seed: 1, population: 100 })
-  many = nested.merge(parallel.filled_by(1000, seed => {
+  runs = parallel.filled_by(1000, seed => {
     bell_run(Settings { dimensions: 2, seed, population: 50, sweeps: 3 })
-  }))
+  })
+
+  many = nested.merge(runs)
 
   thirty = thirty_dimensions()
   start = Clock.monotonic()
   is_thirty_right = is_right("thirty", thirty) and thirty.draws.size == 39_834
   is_quick = Clock.monotonic() - start < 5s
 
-  results = [is_right("crowd", crowd), is_right("wide", wide), is_right("many", many)]
+  folder = nested.merge(earlier_saves(runs) + runs)
+  Console.print("folder: {folder}")
+
+  results = [
+    is_right("crowd", crowd),
+    is_right("wide", wide),
+    is_right("many", many),
+    folder == many,
+  ]
   if results.has(false) or not is_thirty_right or not is_quick { 1 } else { 0 }
 }
