@@ -34,7 +34,7 @@
 - A search that `max_calls` cuts short gives no draw, though its calls are counted. Carrying on finishes it without making those calls again.
 - `prior` is called once more for each draw after the run stops, and for every draw, old or new, when it's read back or carried on. Those calls don't count toward `max_calls`.
 - A merge of just one run can be carried on, as that run could.
-- A merge checks the dimensions of every run that it's given, even one that it would pass over, and does so before it looks at the seeds.
+- A merge checks the dimensions of every run that it's given, even one that it would pass over, and does so before it looks at the seeds. If several seeds are at fault, `:same_seed` names any one of them.
 - Carrying on with no `max_calls` means no limit, whatever limit the run had. A limit may be lower than the old one, if it covers the calls already made.
 - A `tolerance` that isn't above 0 is a mistake in the calling program when carrying on too. An infinite one is refused as looser.
 - A saved run is one line of ASCII, with no line break of its own. Any line breaks after it, LF or CR LF, are ignored.

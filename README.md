@@ -29,7 +29,7 @@ demo/main.stet is a longer example, with records as parameters and merged runs. 
 | Call | What it does |
 |-|-|
 | `sample(settings, prior, score)` | Makes a `Run`. The parameters can be of any type. |
-| `merge(runs)` | Pools runs of one model into a `Run` with a smaller error. It refuses two with the same seed, or with different dimensions. Nothing else tells it that two models differ. |
+| `merge(runs)` | Pools runs of one model into a `Run` with a smaller error. Of several saves of one run, it uses the latest (see below). It refuses any other seed that comes twice, and runs with different dimensions. It can't tell that runs with different seeds are of different models. |
 | `compare(first, second)` | Returns the `log_bayes_factor` and its `error`. It fails with `Unfinished` unless each side got to the top (see below). The error supposes that the two sides have different seeds. |
 | `save(run)` | Turns a run or a merge into one line of text. |
 | `load(text, prior)` | Reads it back, the same to the last bit, without scoring the model. |
@@ -110,7 +110,21 @@ fn main() {
 log evidence -10.43 ± 0.13, converged
 ```
 
-`max_calls` and `calls` count from the run's very beginning. A run that converged goes further if a tighter `tolerance` calls for it. A plateau, a flat start, a run with no fit and a stuck one come back with the new settings, and nothing is scored. You still have the old run afterward, but the two have one seed, so they can't be merged.
+`max_calls` and `calls` count from the run's very beginning. A run that converged goes further if a tighter `tolerance` calls for it. A plateau, a flat start, a run with no fit and a stuck one come back with the new settings, and nothing is scored. You still have the old run afterward.
+
+If your jobs save to a new file after every piece, read them all back and merge the lot.
+
+```stet
+saves = io.list_names("saves").map(name => nested.load(io.read_text("saves/{name}"), prior))
+merged = nested.merge(saves)
+```
+
+- When several runs have one seed, the merge uses the latest and passes over the others. They may be fresh or read back, and in any order.
+- The latest is the one that has made the most calls, whatever its reason for stopping. Between those with equal calls it's the one with the tightest `tolerance`, and then the first in the list. So if you carry on a run that converged and it runs out of calls, that's the one that's used, and `compare` may refuse the merge.
+- The result is exactly the merge that you'd get by taking the others out of the list yourself, with its endings in that order. If only one run is left, it can be carried on.
+- This is for single runs, and a merge of one run counts as that run. A seed that comes twice is refused with `:same_seed` if it's inside a merge of two or more runs.
+- A run is only passed over if the latest has all its points, as it does those of its earlier saves. If you use a seed again with another `population`, `sweeps` or model, it usually doesn't, and the list is refused with `:same_seed`.
+- An empty list is refused, and so are runs with different dimensions, even if they have one seed.
 
 **Nothing can tell that `prior` or `score` has changed in between.** The text holds uniform numbers and scores, and nothing of the model. If you change either, `load` and `carry_on` give a run that mixes two models, and its evidence is wrong. `prior` gets as many numbers as the text says, so have it check that, as above, if the text might be another model's.
 
@@ -173,8 +187,11 @@ As with `sample`, these are claims of the function in core/run.stet.
 - What it returns never has a seed twice, or runs with different dimensions.
 
 **In `merge` and `compare`**
-- A merge succeeds just when it's given at least one run, no seed twice and one number of dimensions. Which error it gives otherwise is only tested.
-- It has the very same draws as its runs, apart from their weights, and keeps each run's ending. At each score, its population is the sum of theirs.
+- A merge uses each seed's latest single run, by the rule above, and every merge of two or more. In a list with no seed twice, that's all of them. Adding a single run that has another's seed and fewer calls never changes which are used.
+- It has the very same draws as the runs that it uses, apart from their weights, and keeps their endings in order. At each score, its population is the sum of theirs.
+- It never has a seed twice, and never succeeds if any of the runs that it's given differ in dimensions.
+- It only passes over a run if one that it uses has each of that run's points, with the same uniform numbers and score. That the points which a run keeps are those of its draws is only tested.
+- If the dimensions agree, and each seed's latest began with the points of the others, it succeeds just when there's at least one run and those that it uses have no seed twice. That a later save does begin with an earlier one's points is only tested, and so is which error `merge` gives.
 - `is_converged` is true just when every run in it converged.
 - `compare` succeeds just when each side got to the top, by the rule above. So a plateau that some draw beats never vouches for a merge, and runs that all finished are never refused. The estimate of the evidence above a score is only tested.
 - `compare` never accepts a side that has parameters to fit and whose draws all have one score.
@@ -188,7 +205,8 @@ The ranges of the settings are checked at run time, wherever the compiler can't 
 - That slice sampling spreads its points evenly, that `sweeps` sets the length of a walk, and that runs end.
 - That a seed repeats its run, and that runs with different seeds share no points.
 - That a run in pieces is the run that one go makes, and that a saved run reads back exactly. tests/resuming.tests compares them to the bit, for generated models, limits and tolerances.
+- That a merge of a folder is, to the bit, the merge of its latest saves, and that adding earlier ones changes nothing. tests/folder.tests compares generated folders with a pick by hand.
 - That text is refused if it's cut short or has a character changed, and with which reason.
 - That no text makes `carry_on` panic. It rebuilds the population from the run's points, and checks on every call that they lead to the run's ending. tests/forged.tests carries on texts that were edited under a right checksum.
 - `mean`, `effective_draws`, a comparison's error, that a refusal's reason is the highest run's, and the messages.
-- Size. test/size.stet runs a population of 100,000, models of 30 and 40 dimensions and a merge of 1,000 runs, and saves each and reads it back.
+- Size. test/size.stet runs a population of 100,000, models of 30 and 40 dimensions and a merge of 1,000 runs, and saves each and reads it back. It also merges a folder of 11,000 saves.
