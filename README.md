@@ -148,6 +148,8 @@ A run keeps each draw's uniform numbers and score for this. That's 8 bytes a num
 ## What's proved
 These hold for any settings, and for a model that may answer anything or fail (proved.stet). They're about calls that return or fail, so they don't say that a run ends or never panics.
 
+The proofs cover the bookkeeping: which points are kept, how they're counted, and why a run stops or is refused. That the evidence, its error, the weights and the estimates of what remains come out right is only tested.
+
 **In a run or a merge,** even one that was carried on, or read from a text made by hand
 - Every score is a number or `impossible`.
 - Retired scores never decrease, and each draw beats its threshold.
@@ -156,10 +158,10 @@ These hold for any settings, and for a model that may answer anything or fail (p
 
 **In `sample`**
 
-These are claims of core/run.stet's `sample`, and they see the model as one function from uniform numbers to a score. That nested.stet only passes the call on, and that this function is just your `prior` and then your `score`, is only tested.
-- It returns the score of every point that it made and no others, each with the threshold that was in force for it. That each draw has that point's parameters is only tested.
+The proofs of `sample` and `carry_on` are in core/run.stet, and see the model as one function from uniform numbers to a score. It's only tested that nested.stet passes your call on unchanged, that this function is your `prior` and then your `score`, and that core/budget.stet, which counts the calls, is the only place that scores the model.
+- There's one draw for each point that it made, with that point's score and the threshold that was in force. That the draw has the point's parameters is only tested.
 - The population is full at every layer, until too few points are left to fill it. From there it's the number that are left.
-- However a run stops, `best` is the best score among its draws, and `remaining` is the estimate for the draws that it returns: those that had retired, each tie leaving a full population, and the best score of all. The formula for that estimate is only tested.
+- However a run stops, `best` is the best score among its draws, and `remaining` is worked out from `best` and the draws that had retired.
 - The reason for stopping is true.
 
   | `stop` | What's proved |
@@ -170,31 +172,32 @@ These are claims of core/run.stet's `sample`, and they see the model as one func
   | `:no_fit` | The draws are just the first population, and all are impossible. |
   | `:stuck` | A search came back with nothing. That this only happens when its walk couldn't move is only tested. |
   | `:out_of_calls` | `calls` is `max_calls`, and the population wasn't full. |
-- `calls` is the number of times that the model was scored, and even a run that fails has kept to `max_calls`. The uniform numbers that are scored are strictly between 0 and 1. These proofs see the calls that go through core/budget.stet. That there are no others is only tested.
+- `calls` is the number of times that the model was scored, and even a run that fails has kept to `max_calls`. The uniform numbers that are scored are strictly between 0 and 1.
 - A run fails if the model fails or gives a score of NaN or positive infinity, and for no other reason.
 
 **In `carry_on`**
-
-As with `sample`, these are claims of the function in core/run.stet.
+- The new run's populations, `best`, `remaining` and reason for stopping are true of its draws, as for `sample`, leaving out the row for `:stuck`. That it keeps the old run's draws, and is the run that one go would make, is only tested.
 - A merge, a looser `tolerance` and too few `max_calls` are refused, in that order, and nothing is scored. Otherwise it fails just if the model fails or gives a bad score.
 - The new run has the old settings, with the given `tolerance` and `max_calls`.
 - Its `calls` are the old run's plus the times that the model was scored, and even if it fails they have kept to `max_calls`.
-- Its populations, `best`, `remaining` and reason for stopping are true of its draws, as for `sample`, leaving out the row for `:stuck`.
 - A plateau, a flat start, a run with no fit and a stuck one keep their reason, and nothing is scored.
 
 **In `load`**
 - No text makes it panic, unless your `prior` does. That leaves out running out of memory.
-- What it returns never has a seed twice, or runs with different dimensions.
+- What it returns never has a seed twice, or runs with different dimensions. That it's the run that was saved, and that damaged text is refused, is only tested.
 
-**In `merge` and `compare`**
-- A merge uses each seed's latest single run, by the rule above, and every merge of two or more. In a list with no seed twice, that's all of them. Adding a single run that has another's seed and fewer calls never changes which are used.
+**In `merge`**
+- A merge uses each seed's latest single run, by the rule above. It never passes over a merge of two or more runs, or any run in a list with no seed twice.
+- Adding a single run with another single run's seed, and fewer calls, never changes which runs are picked. But the list is refused if the added run has a point that the latest lacks. That a real earlier save never has one is only tested.
 - It has the very same draws as the runs that it uses, apart from their weights, and keeps their endings in order. At each score, its population is the sum of theirs.
 - It never has a seed twice, and never succeeds if any of the runs that it's given differ in dimensions.
 - It only passes over a run if one that it uses has each of that run's points, with the same uniform numbers and score. That the points which a run keeps are those of its draws is only tested.
-- If the dimensions agree, and each seed's latest began with the points of the others, it succeeds just when there's at least one run and those that it uses have no seed twice. That a later save does begin with an earlier one's points is only tested, and so is which error `merge` gives.
+- It refuses a list only if it's empty, the dimensions differ, a seed that's inside a merge of two or more comes twice, or a seed's latest run doesn't begin with the points of its others. Which error it gives is only tested.
 - `is_converged` is true just when every run in it converged.
-- `compare` succeeds just when each side got to the top, by the rule above. So a plateau that some draw beats never vouches for a merge, and runs that all finished are never refused. The estimate of the evidence above a score is only tested.
-- `compare` never accepts a side that has parameters to fit and whose draws all have one score.
+
+**In `compare`**
+- It succeeds just when each side passes the rule in "Why a run stops". So runs that all finished are never refused, and a plateau doesn't count as the top if any draw in the merge beats it. That doesn't show that a run found the real top: one that missed a peak can pass.
+- It never accepts a side that has parameters to fit and whose draws all have one score. One draw with a lower score, even an impossible one, can be enough to let a flat floor pass.
 - A refusal never gives `:converged` or `:plateau` as its reason, and `log_bayes_factor` is the first log evidence less the second.
 
 The ranges of the settings are checked at run time, wherever the compiler can't prove that a caller keeps to them.
