@@ -26,3 +26,29 @@ README.md or NOTES.md names all but the second. Settings are the defaults unless
 4. **Thin curved ridges can be worse than README.md's 2.5 times.** In 8 dimensions, give each pair (x, y) normal densities: x about 0.5 with deviation 0.08, and y about 0.1 + 4(x - 0.5)² with deviation 0.001. The log evidence is 0. Seeds 1 to 20 scatter about 7 times as far as their errors say, and merging doesn't help: it gives -0.98 ± 0.05, all converged.
 5. **Two models can be mixed without a word.** With the ticket's bell in 2 dimensions, stop seed 1 at 100,000 calls and carry it on with 5 added to the score. It converges at 4.21 ± 0.10, where the two models have 0 and 5. A merge of one run of each, with different seeds, gives 1.68 ± 0.08.
 6. **A seed that's used again with a larger population is refused,** though the ticket would use the run with more calls. This is the open question in NOTES.md. It's easy to meet, since README.md advises a larger population when in doubt: bell with seed 1 at populations of 500 and 1,000 gives `:same_seed`.
+
+## 2027-01-09, at 9fbaf74
+A second look at the same code, where the first didn't go. I found one bug, which takes an extreme model. The bug above, in README.md's way to merge a folder, is still there.
+
+Settings are the defaults unless given, and the parameters are the uniform numbers.
+
+### What I tried
+- A separate project that adds the package and releases a program. `stet prove deps` passes there. So do a score that prints and keeps a count, a caller's own failure named `OutOfCalls`, and 16 parallel jobs that carry on, load and merge one run.
+- Eight runs as native, JavaScript and Wasm builds, with ties of 0 and -0 in four. Their saves have the same checksums on each.
+- Regressions with exact evidence (polynomials with 6 and 10 coefficients), chains of up to 50 tightly linked parameters, funnels, a thin ring, heavy tails, and scores that are rounded, noisy or underflow. Also 100 dimensions with a population of 50. The errors covered the misses, apart from the cases below and some models with two peaks, which README.md warns of.
+- 1,600 merges of one small finished run with nine that were cut short. The errors matched the scatter, and `compare` refused none. With one seed on both sides, a comparison's error was still about right.
+- A save of 2.2 GB, which reads back equal, and a run of 30 dimensions in 230 pieces, which takes 5 s against 2 s in one go.
+
+### Bug: a peak that an F64 can't resolve gives a wrong evidence as `:converged`, if there's a second parameter
+**Input.** Take 2 dimensions and seed 1. The score is the normal log density of `x[1]` (mean 0.5, deviation 0.03), plus one of these:
+
+- **Narrow:** the normal log density of `x[0]`, with mean 0.5 and deviation 1e-18.
+- **Far:** the normal log density of `-ln(1 - x[0])`, with mean 50 and deviation 1. That's the usual mapping for an exponential prior, with data far out in its tail, so it's the one that a user is likelier to meet.
+
+**Right answer.** The log evidence is 0 for narrow and -49.5 for far. The run should give that, or else not report that it finished. Rule 5 in NOTES.md says that a finished run which found every peak is right to about its error, and the narrow run finds its peak. README.md says that such a peak gives `:stuck` or may look flat, and both models do give `:stuck` in 1 dimension, without the `x[1]` term.
+
+**What it did.** Narrow converges at 3.67 ± 0.28. Far converges at -125.89 ± 0.28, with a posterior mean of 36.7 where it should be 49, and `compare` accepts it. Seeds 1 to 20 all converge and agree, and merge to -125.61 ± 0.06, so repeating the run gives no warning. With a mean of 40 it gives -43.18 ± 0.28 for -39.5, and with 36 it's right. The same prior written as `-ln(x[0])` is right at 50 too.
+
+### Gaps for the owner to decide
+1. **Merging a folder as README.md shows needs twice the folder's size in memory.** Save the ticket's bell in 30 dimensions after every 100,000 calls. One seed makes 230 files, 1.7 GB in all, and the merge peaks at 3.5 GB, though the save that it uses is 13 MB. Two seeds need 6.9 GB. Merging each file as it's read needs 141 MB for one seed, but is refused with `:same_seed` once there are two. README.md gives the size of one save, and no warning about a folder.
+2. **`compare` can pass a run that was cut short on a peak that the finished run missed.** With the ticket's spike, merge seed 3, which converges with a best score of 13.4, and seed 8 with `max_calls` 1,500,000, which has reached 18.6. The broad peak tops out at 13.8, so that point is on the spike. `compare` accepts -0.01 ± 0.09, where the answer is 4.62. Each of the six seeds from 1 to 12 that find the spike was cut at every 100,000 calls from 1,000,000 to 1,900,000, and five passed at some cut after reaching it. README.md allows this for "the foot of a hidden peak", but rule 9 in NOTES.md makes no exception.
