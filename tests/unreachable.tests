@@ -1,0 +1,81 @@
+// Peaks that are too narrow, or too far out in a tail, for the uniform numbers to reach.
+import nested { Settings, Unfinished }
+import ./models { expect_rules, fixed, log_normal }
+import ./pieces { Drawn, Model, evidence, expect_same, numbers, reloaded }
+
+// A tail has an exponential prior, and data with this mean. A needle has this deviation.
+type Peak = tail(F64) | mirrored_tail(F64) | needle(F64)
+
+fn Peak.score(self, x: F64) -> F64 {
+  match self {
+    :tail(mean) => log_normal(-(1.0 - x).ln(), mean, 1.0)
+    :mirrored_tail(mean) => log_normal(-x.ln(), mean, 1.0)
+    :needle(deviation) => log_normal(x, 0.5, deviation)
+  }
+}
+
+// The peak is along one axis, and the others have a bell unless they're ignored.
+data Landscape { peak: Peak, axis: Size = 0, ignores_others: Bool = false }
+
+fn Landscape.score(self, at: [F64]) -> F64 {
+  others = if @ignores_others { 0.0 } else { Model.bell.score(at[..@axis] + at[@axis + 1..]) }
+  @peak.score(at[@axis]) + others
+}
+
+fn Landscape.run(self, settings: Settings) -> Drawn {
+  nested.sample(settings, numbers, at => @score(at))
+}
+
+const plane = Settings { dimensions: 2, seed: 1 }
+const far = Landscape { peak: :tail(50.0) }
+
+fn expect_stuck(run: Drawn) {
+  expect run.endings[0].stop == :stuck and not run.is_converged()
+  expect nested.compare(run, fixed()) fails Unfinished { stop: :stuck }
+  expect nested.compare(fixed(), run) fails Unfinished { stop: :stuck }
+  expect_rules(run)
+}
+
+test "data too far out in a tail leaves a run stuck, in any number of dimensions" {
+  set_time_limit(120s)
+  (mean, dimensions, axis) =
+    each((50.0, 1, 0), (50.0, 2, 0), (50.0, 10, 0), (40.0, 2, 0), (50.0, 3, 2))
+
+  expect_stuck(Landscape { peak: :tail(mean), axis }.run(Settings { dimensions, seed: 1 }))
+}
+
+test "a needle leaves a run stuck, whether or not the other parameter matters" {
+  expect_stuck(Landscape { peak: :needle(1e-18), ignores_others: each(false, true) }.run(plane))
+}
+
+test "a run that's saved on its way to a far tail gets stuck just as it does in one go" {
+  set_time_limit(120s)
+  first = far.run(Settings { ..plane, max_calls: 100_000 })
+  expect first.endings[0].stop == :out_of_calls and first.draws.size == 1801
+
+  run = nested.carry_on(reloaded(first), numbers, at => far.score(at), 0.01)
+  expect_stuck(run)
+  expect_same(run, far.run(plane))
+  expect_same(nested.carry_on(reloaded(run), numbers, _ => panic("it was scored"), 0.01), run)
+}
+
+// A save ends with a checksum of every point that its run made.
+fn outline(run: Drawn) -> Text {
+  "{run.endings[0].stop.name} {evidence(run)} {run.draws.size} {nested.save(run).last_bytes(8)}"
+}
+
+test "a peak that can just be reached is weighed" {
+  set_time_limit(120s)
+  (peak, expected) = each(
+    (Peak.tail(30.0), "converged -29.52 ± 0.24 18402 d6dbda22"),
+    (:mirrored_tail(50.0), "converged -49.92 ± 0.32 28601 f2fd6179"),
+    (:needle(1e-14), "converged 0.29 ± 0.26 19613 47c191a7"),
+  )
+
+  expect outline(Landscape { peak }.run(plane)) == expected
+}
+
+test "a flat top that ignores a parameter is a plateau" {
+  run = nested.sample(plane, numbers, at => Model.stairs.score(at[..1]))
+  expect outline(run) == "plateau 13.14 ± 0.07 1267 e21a9509"
+}
