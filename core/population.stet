@@ -62,6 +62,13 @@ pub spec fn first_ones_differ(points: [Point]) -> Bool {
   }
 }
 
+// Says that the points all have the very same uniform number in some dimension.
+pub spec fn share_a_number(points: [Point], dimensions: Int) -> Bool {
+  any axis in 0..dimensions {
+    every point in points { point.position.get(axis) == points[0].position.get(axis) }
+  }
+}
+
 fn is_worse(a: Point, b: Point) -> Bool { a.score < b.score }
 
 pub fn Population.new() -> Population {

@@ -3,7 +3,7 @@ import random { Rng }
 import ./budget { BadScore, Budget, OutOfCalls, model_calls, scores_were_good }
 import ./journal { Journal }
 import ./layers { beats }
-import ./population { Point, Population }
+import ./population { Point, Population, share_a_number }
 import ./slice
 import ./tally { Score, impossible }
 
@@ -64,10 +64,12 @@ pub type Ending {
 pub spec fn bears_out(population: Population, settings: Settings, stop: Stop) -> Bool {
   live = population.live()
   is_small = population.remaining() < settings.tolerance
+  is_collapsed = share_a_number(live, settings.dimensions)
   match stop {
-    :converged => live.size == settings.population and is_small
+    :converged => live.size == settings.population and is_small and not is_collapsed
     :plateau | :flat_start => live.size == settings.population
       and not is_small
+      and (stop == :flat_start or not is_collapsed)
       and (stop == :flat_start) == (settings.dimensions > 0 and population.retired.is_empty())
       and every point in live { impossible < point.score == population.best }
     :no_fit => live.size == settings.population

@@ -79,3 +79,62 @@ test "a flat top that ignores a parameter is a plateau" {
   run = nested.sample(plane, numbers, at => Model.stairs.score(at[..1]))
   expect outline(run) == "plateau 13.14 ± 0.07 1267 e21a9509"
 }
+
+fn live_ones_share_a_number(run: Drawn) -> Bool {
+  Settings { dimensions, population, .. } = run.endings[0].settings
+  live = run.draws.last_items(population)
+  List
+    .filled_by(dimensions, axis => Set.of(live.map(draw => draw.parameters[axis].bits())))
+    .any(different => different.size == 1)
+}
+
+type Few = Int where 0 <= it <= 3
+
+// The widths and means run from well within an F64's reach to well beyond it.
+data Trial {
+  is_needle: Bool,
+  depth: u8,
+  others: Few,
+  axis: Few,
+  ignores_others: Bool,
+  extra_points: Few,
+  seed: Int,
+}
+
+fn Trial.landscape(self) -> Landscape {
+  depth = 24.0 + F64(@depth % 32)
+  peak: Peak = if @is_needle { :needle((-depth).exp()) } else { :tail(depth) }
+  Landscape { peak, axis: @axis % (@others + 1), ignores_others: @ignores_others }
+}
+
+fn Trial.settings(self, tightening: Few) -> Settings {
+  Settings {
+    dimensions: @others + 1,
+    seed: @seed,
+    population: 2 + 3 * @extra_points,
+    tolerance: [1e300, 1.0, 0.01, 1e-30][tightening],
+    sweeps: 1,
+  }
+}
+
+test "no run finishes with its live points sharing a number" (trial: Trial, tightening: Few) {
+  run = trial.landscape().run(trial.settings(tightening))
+  if run.endings[0].stop is :converged | :plateau {
+    expect not live_ones_share_a_number(run)
+  } else {
+    expect_stuck(run)
+  }
+}
+
+test "a run near the limit of an F64 goes on from any save as it does in one go" (
+  trial: Trial,
+  tightening: Few,
+  more_calls: u16?,
+) {
+  landscape = trial.landscape()
+  settings = trial.settings(tightening)
+  max_calls = more_calls.map(more => Size(settings.population + more))
+  first = reloaded(landscape.run(Settings { ..settings, max_calls }))
+  run = nested.carry_on(first, numbers, at => landscape.score(at), 1e-30)
+  expect_same(reloaded(run), landscape.run(Settings { ..settings, tolerance: 1e-30 }))
+}
