@@ -24,10 +24,13 @@
 18. Of the single runs with one seed, a merge uses the latest: the one with the most calls, then the tightest `tolerance`, then the first in the list. The result is exactly the merge of the list without the others. A merge of one run counts as that run, but a seed that comes twice is refused if it's inside a merge of two or more.
 19. If a list has a run, adding saves of it that have fewer calls never changes the merge.
 20. A list with no seed twice has all its runs merged, and spends no time on picking saves.
+21. A run never converges or reaches a plateau while all its live points have the very same uniform number in some dimension. It stops as stuck, whatever its `tolerance`.
+22. Rule 21 doesn't change a bit of a run whose peak the uniform numbers can resolve, or slow it down.
 
 ## Other rules
 - The tolerance is relative. The estimated remaining evidence is the best live fit times the volume that's left, divided by the evidence that has been added up so far.
-- A full population that all ties has converged if that estimate is below tolerance. Otherwise it's a plateau, apart from a flat start and `:no_fit`.
+- A run is stuck the first time that its population has been refilled and shares a uniform number, even if its points might have spread out again. Only a full population is judged, and not the few that outlive a tie.
+- A full population that all ties, and isn't stuck, has converged if that estimate is below tolerance. Otherwise it's a plateau, apart from a flat start and `:no_fit`.
 - A merge has converged when each of its runs has, by that run's own tolerance. The remaining evidence isn't estimated again for the whole.
 - Points tie when their scores are equal as numbers, so 0 and -0 tie, and so do impossible points. Tied draws have equal weights.
 - Convergence is judged only when the population is full. A run that stops while it's replacing points gives that reason, however little evidence remains.
@@ -39,6 +42,7 @@
 - A `tolerance` that isn't above 0 is a mistake in the calling program when carrying on too. An infinite one is refused as looser.
 - A saved run is one line of ASCII, with no line break of its own. Any line breaks after it, LF or CR LF, are ignored.
 - The checksum catches accidents, and isn't a signature. A text that's made by hand is accepted if its points could have made a run that stopped for the reason it gives, and it has no more than 2^56 calls.
+- A save from before rule 21 is refused as `:inconsistent` if its run had come to share a uniform number. Any other reads back the same.
 - A run in which nothing fitted has an infinite error, and `mean` fails with `NoFit`. It can still be merged, and then counts against the evidence.
 - A flat start reports the evidence, error and weights that a flat model would have, so its error is 0. It can be merged like any other run.
 - When `compare` refuses a merge, it gives the reason of the run that got highest.

@@ -57,13 +57,17 @@ A setting outside its range is a mistake in the calling program, which won't com
 | `stop` | Meaning |
 |-|-|
 | `:converged` | The best live fit, over all the volume that's left, would add less than `tolerance`. |
-| `:plateau` | All the live points tie, after some have retired or with 0 dimensions. The evidence is right if that's the top. But it may still be a flat floor around a small peak, and `compare` can't tell, so if in doubt use a larger population. A peak that's narrower than an F64 can resolve may look flat too. |
+| `:plateau` | All the live points tie, after some have retired or with 0 dimensions. The evidence is right if that's the top. But it may still be a flat floor around a small peak, and `compare` can't tell, so if in doubt use a larger population. |
 | `:flat_start` | There's at least one dimension, and all the first points tied at a score that isn't impossible. They may all have missed a small region that fits better, so use a larger population. If the score really ignores the parameters, use `dimensions: 0`. |
 | `:no_fit` | All the first points were impossible. The log evidence is negative infinity, and every weight is 0. |
-| `:stuck` | A search couldn't leave its starting point, as when a peak is narrower than an F64 can resolve. |
+| `:stuck` | A search couldn't leave its starting point, or all the live points have the very same uniform number in some dimension. Both happen when a peak is narrower than an F64 can resolve, or too far out in the prior's tail. |
 | `:out_of_calls` | It reached `max_calls`. |
 
 At any stop, the points that are still live are added to the evidence and the draws.
+
+A run never converges or reaches a plateau while all its live points have the very same uniform number in some dimension. It stops as stuck, whatever its `tolerance`. That may not catch every peak that's too narrow, so one may still pass for a flat top or converge on a wrong evidence.
+
+A mapping reaches much further into a tail near 0 than near 1, because F64s are much closer together there. For an exponential prior, `-ln(1 - u)` never gets past 36.7, so data at 50 leave the run stuck. Written as `-ln(u)`, the same prior gives the right evidence.
 
 A run has finished if it converged or reached a plateau, and `compare` needs one that has on each side. A flat start hasn't, and counts as a run that was cut short. A merge may also hold runs that haven't finished. If one of those got higher than every finished run, the merge is refused, unless the highest finished run converged and the evidence above its best score is estimated at less than its `tolerance`. So a point that has only touched the foot of a hidden peak can pass for luck.
 
@@ -135,7 +139,7 @@ merged = nested.merge(saves)
 | `:not_a_run` | The text doesn't begin as a saved run does. |
 | `:unknown_version(n)` | It names a version of the format other than 1. |
 | `:damaged` | It has been cut short or changed. A line break at its end does no harm. |
-| `:inconsistent` | Its checksum is right, but what it holds isn't a run. |
+| `:inconsistent` | Its checksum is right, but what it holds isn't a run. That includes an old save of a run that finished or went on once its live points shared a uniform number. |
 
 | `CarryOnError` | Meaning |
 |-|-|
@@ -166,17 +170,17 @@ The proofs of `sample` and `carry_on` are in core/run.stet, and see the model as
 
   | `stop` | What's proved |
   |-|-|
-  | `:converged` | The population was full, a point that fits had retired, and `remaining` is below `tolerance`. A run never goes on once its full population's estimate is below that. |
-  | `:plateau` | A full population tied, at a score that isn't impossible, and `remaining` isn't below `tolerance`. Some points had retired, or there are 0 dimensions. |
+  | `:converged` | The population was full, a point that fits had retired, and `remaining` is below `tolerance`. The live points don't all share a uniform number in any dimension. A run never goes on once its full population's estimate is below that. |
+  | `:plateau` | A full population tied, at a score that isn't impossible, and `remaining` isn't below `tolerance`. Some points had retired, or there are 0 dimensions. The live points don't all share a uniform number in any dimension. |
   | `:flat_start` | There's at least one dimension, the draws are just the first population, and they tie at a score that isn't impossible. Every run whose first points tie like that, with at least one dimension, gives this reason. |
   | `:no_fit` | The draws are just the first population, and all are impossible. |
-  | `:stuck` | A search came back with nothing. That this only happens when its walk couldn't move is only tested. |
+  | `:stuck` | A search came back with nothing, or a full population shared a uniform number in some dimension. That a search only does so when its walk couldn't move is only tested. |
   | `:out_of_calls` | `calls` is `max_calls`, and the population wasn't full. |
 - `calls` is the number of times that the model was scored, and even a run that fails has kept to `max_calls`. The uniform numbers that are scored are strictly between 0 and 1.
 - A run fails if the model fails or gives a score of NaN or positive infinity, and for no other reason.
 
 **In `carry_on`**
-- The new run's populations, `best`, `remaining` and reason for stopping are true of its draws, as for `sample`, leaving out the row for `:stuck`. That it keeps the old run's draws, and is the run that one go would make, is only tested.
+- The new run's populations, `best`, `remaining` and reason for stopping are true of its draws, as for `sample`, leaving out the row for `:stuck`. A stuck run's `remaining` is that of a full population or of one that was being refilled, but which is only tested. That it keeps the old run's draws, and is the run that one go would make, is only tested.
 - A merge, a looser `tolerance` and too few `max_calls` are refused, in that order, and nothing is scored. Otherwise it fails just if the model fails or gives a bad score.
 - The new run has the old settings, with the given `tolerance` and `max_calls`.
 - Its `calls` are the old run's plus the times that the model was scored, and even if it fails they have kept to `max_calls`.
@@ -184,7 +188,7 @@ The proofs of `sample` and `carry_on` are in core/run.stet, and see the model as
 
 **In `load`**
 - No text makes it panic, unless your `prior` does. That leaves out running out of memory.
-- What it returns never has a seed twice, or runs with different dimensions. That it's the run that was saved, and that damaged text is refused, is only tested.
+- What it returns never has a seed twice, runs with different dimensions, or a run that finished with its live points sharing a uniform number. That it's the run that was saved, and that damaged text is refused, is only tested.
 
 **In `merge`**
 - A merge uses each seed's latest single run, by the rule above. It never passes over a merge of two or more runs, or any run in a list with no seed twice.
@@ -206,6 +210,7 @@ The ranges of the settings are checked at run time, wherever the compiler can't 
 - All the float arithmetic: how a layer's count and population become a volume, and then the evidence, the error, the weights and the estimate of what remains. So is that none of them is NaN. tests/replay.tests works each out again for runs with every kind of stop, with a plain list. test/calibration.stet runs eight models with known evidence 100 times each, and checks for bias and that the errors match the scatter.
 - That each draw's score is the very one that `score` gave for its parameters, however low, and that `BadScore` says where the score was.
 - That slice sampling spreads its points evenly, that `sweeps` sets the length of a walk, and that runs end.
+- That a run gets stuck on a peak that's out of reach, and not on one that's just within it. tests/unreachable.tests tries tails and needles of both kinds.
 - That a seed repeats its run, and that runs with different seeds share no points.
 - That a run in pieces is the run that one go makes, and that a saved run reads back exactly. tests/resuming.tests compares them to the bit, for generated models, limits and tolerances.
 - That a merge of a folder is, to the bit, the merge of its latest saves, and that adding earlier ones changes nothing. tests/folder.tests compares generated folders with a pick by hand.

@@ -150,6 +150,20 @@ pub fn Population.is_level(self) -> Bool {
   @heap.peek()?.score == @best
 }
 
+// Returns true if the live points all have the very same uniform number in some dimension.
+pub fn Population.is_collapsed(self, dimensions: Size) -> Bool {
+  require not @heap.is_empty()
+
+  claim result == share_a_number(@heap.items(), dimensions)
+
+  live = @live()
+  for axis in 0..dimensions {
+    if live.all(point => point.position.get(axis) == live[0].position.get(axis)) { return true }
+  }
+
+  false
+}
+
 // Estimates the evidence that's still to come, as a multiple of the retired points' evidence.
 pub fn Population.remaining(self) -> F64 { @tally.remaining(@best) }
 

@@ -43,13 +43,9 @@ pub spec fn started_flat<P: Owned>(draws: [Draw<P>], settings: Settings) -> Bool
 }
 
 // How many of the scores had retired when the run stopped.
-spec fn retired_at_stop(scores: [Score], ending: Ending) -> Int {
-  size = ending.settings.population
-  match ending.stop {
-    :converged | :plateau | :flat_start | :no_fit => scores.size - size
-    // It was being refilled, so the live ones are those that too few others reach to fill it.
-    :stuck | :out_of_calls => scores.count(score => fills(scores, score, size))
-  }
+spec fn retired_at_stop(scores: [Score], size: Int, was_refilling: Bool) -> Int {
+  // While it's being refilled, the live ones are those that too few others reach to fill it.
+  if was_refilling { scores.count(score => fills(scores, score, size)) } else { scores.size - size }
 }
 
 spec fn fills(scores: [Score], least: Score, size: Int) -> Bool {
@@ -58,8 +54,8 @@ spec fn fills(scores: [Score], least: Score, size: Int) -> Bool {
 
 // `best` is the best of the scores, and `remaining` is the estimate for it and those that had
 // retired.
-pub spec fn estimates_what_remains(scores: [Score], ending: Ending) -> Bool {
-  retired = retired_at_stop(scores, ending)
+pub spec fn estimates_what_remains(scores: [Score], ending: Ending, was_refilling: Bool) -> Bool {
+  retired = retired_at_stop(scores, ending.settings.population, was_refilling)
   0 <= retired <= scores.size
     and is_best(ending.best, scores)
     and identical(

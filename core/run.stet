@@ -7,7 +7,7 @@ import ./journal { Journal }
 import ./layers { Layer, Threshold, are_grouped, beats }
 import ./population { Point }
 import ./rules
-import ./sampler { Ending, Settings, Stop, Stopped, a_search_was_stuck, points_made }
+import ./sampler { Ending, Settings, Stop, Stopped, got_stuck, points_made, was_refilling }
 import ./saved { Part }
 import ./tally { Score, impossible }
 
@@ -152,8 +152,9 @@ pub fn sample<P: Owned, E>(
 
   // However it stopped, `best` and `remaining` are those of the points that it returns.
   claim if succeeds {
-    rules.estimates_what_remains(scores_of(result.draws), result.endings[0])
-  }
+    ending = result.endings[0]
+    rules.estimates_what_remains(scores_of(result.draws), ending, was_refilling(ending.stop))
+  } except [prior, score]
 
   // The reason for stopping is true. Ending's own claims cover `remaining` and `:out_of_calls`.
   claim if succeeds {
@@ -164,10 +165,7 @@ pub fn sample<P: Owned, E>(
     (result.endings[0].stop == :flat_start) == rules.started_flat(result.draws, settings)
   }
 
-  claim if succeeds {
-    // A search is stuck if its walk ends where it began.
-    (result.endings[0].stop == :stuck) == a_search_was_stuck()
-  } except [prior, score]
+  claim if succeeds { (result.endings[0].stop == :stuck) == got_stuck() } except [prior, score]
 
   // `calls` is a true count, and even a run that fails has kept to `max_calls`.
   claim if succeeds { result.endings[0].calls == model_calls() } except [prior, score]
@@ -231,8 +229,11 @@ pub fn carry_on<P: Owned, E>(
     rules.shrinks_only_at_the_end(result, was.settings.population)
   }
 
+  // A stuck run's draws don't show whether its population was full.
   claim if succeeds {
-    rules.estimates_what_remains(scores_of(result.draws), result.endings[0])
+    (scores, ending) = (scores_of(result.draws), result.endings[0])
+    rules.estimates_what_remains(scores, ending, ending.stop == :out_of_calls)
+      or (ending.stop == :stuck and rules.estimates_what_remains(scores, ending, true))
   }
 
   claim if succeeds {
@@ -296,7 +297,8 @@ fn finish<P: Owned, E>(take stopped: Stopped, prior: fn([F64]) -> P fails E) -> 
 
   claim if succeeds { rules.shows_its_reason(scores_of(result.draws), ending) }
   claim if succeeds {
-    rules.estimates_what_remains(scores_of(result.draws), ending)
+    is_short = at_stop.live().size < ending.settings.population
+    rules.estimates_what_remains(scores_of(result.draws), ending, is_short)
   }
 
   claim if succeeds {

@@ -75,11 +75,21 @@ pub spec fn bears_out(population: Population, settings: Settings, stop: Stop) ->
     :no_fit => live.size == settings.population
       and not is_small
       and every point in live { point.score == impossible }
-    :stuck | :out_of_calls => live.size < settings.population and not population.retired.is_empty()
+    :stuck | :out_of_calls => not population.retired.is_empty()
+      and (live.size < settings.population
+        or (stop == :stuck and live.size == settings.population and is_collapsed))
   }
 }
 
 pub spec fn a_search_was_stuck() -> Bool { slice.find_better returned none }
+
+pub spec fn points_collapsed() -> Bool { Population.is_collapsed returned true }
+
+// A search couldn't move, or else the live points came to share a number.
+pub spec fn got_stuck() -> Bool { a_search_was_stuck() or points_collapsed() }
+
+// The run stopped partway through replacing points.
+pub spec fn was_refilling(stop: Stop) -> Bool { stop == :out_of_calls or a_search_was_stuck() }
 
 pub spec fn points_made() -> [Point] { next_point.calls.filter_map(call => call.result else none) }
 
@@ -125,7 +135,11 @@ fn bears_out_calls(calls: Int, settings: Settings, stop: Stop) -> Bool {
 pub fn explore<E>(settings: Settings, score_at: fn([F64]) -> F64 fails E) -> Stopped
     fails E | BadScore {
   claim if succeeds { is_explored(result.population, result.ending) }
-  claim if succeeds { (result.ending.stop == :stuck) == a_search_was_stuck() } except [score_at]
+  claim if succeeds { (result.ending.stop == :stuck) == got_stuck() } except [score_at]
+  claim if succeeds {
+    was_refilling(result.ending.stop) == (result.population.live().size < settings.population)
+  } except [score_at]
+
   claim if succeeds { is_permutation(result.population.points(), points_made()) } except [score_at]
   claim if succeeds { identical(result.ending.settings, settings) }
   claim if succeeds { result.ending.calls == model_calls() } except [score_at]
@@ -210,9 +224,11 @@ pub fn replay(take journal: Journal, settings: Settings, stop: Stop, calls: Int)
   }
 
   was_searching = reason is none and not population.retired.is_empty()
-  if not (if stop is :stuck | :out_of_calls { was_searching } else { reason == stop }) {
-    return none
-  }
+  if not (reason == stop or (was_searching and stop is :stuck | :out_of_calls)) { return none }
+
+  // A save from before collapses were caught may have begun a search after one. Its `remaining` was
+  // estimated a layer later, so it wouldn't read back the same.
+  if reason == :stuck and not journal.paid.is_empty() { return none }
 
   stopped_at(population, journal, settings, stop, calls)
 }
@@ -229,7 +245,10 @@ fn advance<E>(
 
   claim if succeeds { population.never_left_a_level_start() }
   claim if succeeds { bears_out(population, settings, result) }
-  claim if succeeds { (result == :stuck) == a_search_was_stuck() } except [score_at]
+  claim if succeeds { (result == :stuck) == got_stuck() } except [score_at]
+  claim if succeeds {
+    was_refilling(result) == (population.live().size < settings.population)
+  } except [score_at]
 
   claim if succeeds {
     is_permutation(population.points(), (old population).points() + points_made())
@@ -288,7 +307,7 @@ spec fn is_under_way(population: Population, start: Population, size: Size) -> B
     and (not start.was_refilled_to(size) or population.was_refilled_to(size))
     and is_permutation(population.points(), start.points() + points_made())
     and population.never_left_a_level_start()
-    and not a_search_was_stuck()
+    and not got_stuck()
 }
 
 // Each first point takes one call, so the budget lasts until they've all been made.
@@ -336,7 +355,17 @@ fn next_point<E>(
 }
 
 fn reason_to_stop(population: Population, settings: Settings) -> Stop? {
-  claim (result == :converged) == (population.remaining() < settings.tolerance)
+  require not population.live().is_empty()
+
+  claim (result == :converged)
+    == (population.remaining() < settings.tolerance
+      and not share_a_number(population.live(), settings.dimensions))
+
+  // Once the points have closed in on one number, an F64 can't follow the peak any further, and the
+  // evidence may be far out. That's judged first, so that no tolerance can hide it.
+  if not population.retired.is_empty() and population.is_collapsed(settings.dimensions) {
+    return :stuck
+  }
 
   if population.remaining() < settings.tolerance { return :converged }
   if not population.is_level() { return none }

@@ -33,14 +33,20 @@ test "a journal gives back the population, with its live points in the same orde
 }
 
 fn journal_of(scores: [F64]) -> Journal {
-  uniforms = scores.map(_ => 0.5)
+  uniforms = List.filled_by(scores.size, at => 0.1 * F64(at + 1))
   Journal { ..Journal.new(1), uniforms, scores: scores.map(score => Score(score)) }
 }
 
 const pair = Settings { dimensions: 1, seed: 1, population: 2, max_calls: 10 }
 
-fn reasons_accepted(scores: [F64]) -> List<Stop> {
-  Stop.all.filter(stop => replay(journal_of(scores), pair, stop, 10) is not none)
+fn reasons_accepted(scores: [F64]) -> List<Stop> { reasons_for(journal_of(scores)) }
+
+fn reasons_for(journal: Journal) -> List<Stop> {
+  Stop.all.filter(stop => replay(journal, pair, stop, 10) is not none)
+}
+
+fn on_one_number(scores: [F64]) -> Journal {
+  Journal { ..journal_of(scores), uniforms: scores.map(_ => 0.5) }
 }
 
 test "a journal is only accepted with a reason that its points bear out" {
@@ -49,6 +55,17 @@ test "a journal is only accepted with a reason that its points bear out" {
   expect reasons_accepted([1.0, 2.0, 2.0]) == [:plateau]
   expect reasons_accepted([1.0, 2.0]) == [:stuck, :out_of_calls]
   expect reasons_accepted([1.0, 2.0, 1.5]) == [:stuck, :out_of_calls]
+}
+
+test "a journal whose live points share a number is stuck, unless its first points tied" {
+  expect reasons_for(on_one_number([1.0, 2.0, each(2.0, 1.5)])) == [:stuck]
+  expect reasons_for(on_one_number([1.0, 1.0])) == [:flat_start]
+  expect reasons_for(on_one_number([impossible, impossible])) == [:no_fit]
+}
+
+test "a journal is refused if it went on after its live points came to share a number" {
+  expect reasons_for(on_one_number([1.0, 2.0, 1.5, 3.0])).is_empty()
+  expect reasons_for(Journal { ..on_one_number([1.0, 2.0, 1.5]), paid: [0.0] }).is_empty()
 }
 
 test "a journal is refused if it's short, goes on after a stop, or doesn't beat a threshold" {

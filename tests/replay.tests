@@ -2,7 +2,7 @@
 // no logarithms. The claims share the tally's arithmetic with the code, and this shares nothing.
 import nested { Draw, Layer, Run, Settings, Stop }
 
-type Model = hill | island | terraces | needle | flat | nowhere
+type Model = hill | island | terraces | needle | pole | flat | nowhere
 
 // The needle is at the first point that the run tries.
 fn Model.score(self, at: [F64], first: [F64]) -> F64 {
@@ -12,6 +12,7 @@ fn Model.score(self, at: [F64], first: [F64]) -> F64 {
     :island => if distance < 0.3 { -10.0 * distance } else { nested.impossible }
     :terraces => -(6.0 * distance).floor()
     :needle => if at == first { 9.0 } else { -(3.0 * distance).floor() }
+    :pole => -2.0 * (1.0 - at[0]).ln() - distance
     :flat => 1.5
     :nowhere => nested.impossible
   }
@@ -91,11 +92,12 @@ fn PlainRun.nudged(self, from: Int, nudge: F64) -> F64 {
   evidence
 }
 
-// The reason that a full population has to stop, if any.
-fn PlainRun.reason(self, settings: Settings) -> Stop? {
+// The reason that a full population has to stop, if any. `places` are where its points are.
+fn PlainRun.reason(self, settings: Settings, places: [List<F64>]) -> Stop? {
   if @live.all(score => score == nested.impossible) { return :no_fit }
   all_tie = @live.all(score => score == @live[0])
   if all_tie and @layers.is_empty() and settings.dimensions >= 1 { return :flat_start }
+  if [0, 1].any(axis => places.all(place => place[axis] == places[0][axis])) { return :stuck }
   if @remaining() < settings.tolerance { return :converged }
   if all_tie { :plateau } else { none }
 }
@@ -105,12 +107,13 @@ fn is_close(a: F64, b: F64) -> Bool { a == b or (a - b).abs() <= 1e-9 * min(a.ab
 fn replay(settings: Settings, model: Model) -> Stop {
   (run, made) = watch(settings, model)
   var plain = PlainRun {}, reason: Stop? = none
-  for draw in made {
+  for at, draw in made {
     expect reason is none
     expect draw.threshold.map(bar => F64(bar)) == plain.layers.last()?.score
     plain.live.push(draw.score)
     if plain.live.size == settings.population {
-      reason = plain.reason(settings)
+      live = made[..at + 1].filter(earlier => plain.live.has(earlier.score))
+      reason = plain.reason(settings, live.map(point => point.parameters))
       if reason is none { plain.retire() }
     }
   }
@@ -120,7 +123,7 @@ fn replay(settings: Settings, model: Model) -> Stop {
   expect plain.live.max() == F64(ending.best)
   match ending.stop {
     :converged | :plateau | :flat_start | :no_fit => expect reason == ending.stop
-    :stuck => expect reason is none and model == :needle
+    :stuck => expect reason == :stuck or (reason is none and model == :needle)
     :out_of_calls => expect reason is none and ending.calls == settings.max_calls
   }
 
@@ -156,6 +159,7 @@ test "a plain replay agrees with a run, at each kind of stop" {
     (:flat, 12, :flat_start),
     (:nowhere, 12, :no_fit),
     (:needle, none, :stuck),
+    (:pole, none, :stuck),
     (:hill, 12, :out_of_calls),
     (:hill, 200, :out_of_calls),
     (:island, 60, :out_of_calls),
