@@ -116,11 +116,25 @@ log evidence -10.43 ± 0.13, converged
 
 `max_calls` and `calls` count from the run's very beginning. A run that converged goes further if a tighter `tolerance` calls for it. A plateau, a flat start, a run with no fit and a stuck one come back with the new settings, and nothing is scored. You still have the old run afterward.
 
-If your jobs save to a new file after every piece, read them all back and merge the lot.
+If your jobs save to a new file after every piece, read them all back and merge the lot. This program is demo/folder.stet.
 
 ```stet
-saves = io.list_names("saves").map(name => nested.load(io.read_text("saves/{name}"), prior))
-merged = nested.merge(saves)
+import io
+import science/nested { Run }
+
+// This has to be the mapping that the jobs used.
+fn prior(uniforms: [F64]) -> List<F64> { copy uniforms }
+
+fn read_save(file: Path) -> Run<List<F64>> { nested.load(io.read_text(file), prior) }
+
+pub fn merge_folder(folder: Path) -> Run<List<F64>> {
+  nested.merge(io.list_names(folder).map(name => read_save("{folder}/{name}")))
+}
+
+fn main() {
+  merged = merge_folder("saves")
+  Console.print("{merged}, from {merged.draws.size} draws")
+}
 ```
 
 - When several runs have one seed, the merge uses the latest and passes over the others. They may be fresh or read back, and in any order.

@@ -1,0 +1,61 @@
+import nested { Settings }
+import system { FakeDisk, FakeLog, FakeStdout }
+import ../tests/pieces { Model }
+
+const readme: Str = embed "../README.md"
+const program: Str = embed "folder.stet"
+
+test "README.md shows this very program" {
+  expect readme.contains(program.replace("import nested", "import science/nested"))
+}
+
+with Fs, Disk, FileInfo, FileControl = FakeDisk.new()
+
+// Saves a run to a new file after each piece.
+fn run_job(settings: Settings, piece: Size) {
+  io.make_folders("saves")
+  var run = Model.bell.run(Settings { ..settings, max_calls: piece })
+  loop {
+    ending = run.endings[0]
+    io.save("saves/{settings.seed}-{ending.calls}.txt", nested.save(run))
+    if ending.stop != :out_of_calls { break }
+    run = Model.bell.carry_on(run, max_calls: ending.calls + piece)
+  }
+}
+
+fn run_two_jobs() {
+  for seed in [1, 2] { run_job(Settings { dimensions: 5, seed }, 100_000) }
+  expect io.list_names("saves").size == 28
+}
+
+data Outcome { code: u8, output: Text = "", log: Text = "" }
+
+fn run_main() -> Outcome {
+  var stdout = FakeStdout.new(), log = FakeLog.new()
+  code = with Console = edit stdout, Log = edit log { main() }
+  Outcome { code, output: stdout.out.utf8_lossy(), log: log.lines.join("\n") }
+}
+
+test "the unfinished file of a job that was killed while saving is passed over" {
+  set_time_limit(120s)
+  run_two_jobs()
+  for size in [0, 5000] {
+    Fs.write_file(
+      "saves/.1-700000.txt.7efe274493e9fc72.saving~",
+      io.read("saves/1-700000.txt")[..size],
+    )
+
+    output = "log evidence -0.12 ± 0.10, 2 of 2 converged, from 18660 draws\n"
+    expect run_main() == Outcome { code: 0, output }
+  }
+}
+
+test "a real save that's damaged fails the merge, and is named" {
+  set_time_limit(120s)
+  run_two_jobs()
+  io.save("saves/1-700000.txt", io.read("saves/1-700000.txt")[..5000])
+  outcome = run_main()
+  expect outcome.code == 1 and outcome.output == ""
+  expect outcome.log.contains("saves/1-700000.txt")
+  expect outcome.log.contains("the saved run has been cut short or changed")
+}
