@@ -1,6 +1,8 @@
 import nested { Settings }
+import sim
 import system { FakeDisk, FakeLog, FakeStdout }
-import ../tests/pieces { Model }
+import tasks
+import ../tests/pieces { Drawn, Model }
 
 const readme: Str = embed "../README.md"
 const program: Str = embed "folder.stet"
@@ -19,7 +21,7 @@ fn run_job(settings: Settings, piece: Size) {
     ending = run.endings[0]
     io.save("saves/{settings.seed}-{ending.calls}.txt", nested.save(run))
     if ending.stop != :out_of_calls { break }
-    run = Model.bell.carry_on(run, max_calls: ending.calls + piece)
+    run = Model.bell.carry_on(run, settings.tolerance, ending.calls + piece)
   }
 }
 
@@ -58,4 +60,34 @@ test "a real save that's damaged fails the merge, and is named" {
   expect outcome.code == 1 and outcome.output == ""
   expect outcome.log.contains("saves/1-700000.txt")
   expect outcome.log.contains("the saved run has been cut short or changed")
+}
+
+// It takes three pieces to end.
+fn short_job(seed: Int) -> Settings {
+  Settings { dimensions: 1, seed, population: 3, tolerance: 1.0, sweeps: 1 }
+}
+
+const short_piece = 12
+
+test "jobs that are saving, or were killed at any point, never spoil a merge" {
+  run_job(short_job(1), short_piece)
+  simulate(only: [:crash], () => {
+    _ = tasks.map_index(3, at => {
+      if at < 2 {
+        return sim.with_crashes(() => run_job(short_job(2 + at), short_piece))
+      }
+
+      for _ in 0..6 { expect_whole_runs(merge_folder("saves")) }
+    })
+  })
+
+  merged = merge_folder("saves")
+  expect_whole_runs(merged)
+  expect merged.is_converged() and merged.endings.size == 3
+}
+
+// It's a merge of runs just as their jobs had them, and has the end of the job that had ended.
+fn expect_whole_runs(merged: Drawn) {
+  expect merged == nested.merge(merged.endings.map(ending => Model.bell.run(ending.settings)))
+  expect merged.endings[0].settings.seed == 1 and merged.endings[0].stop == :converged
 }
