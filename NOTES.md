@@ -26,6 +26,7 @@
 20. A list with no seed twice has all its runs merged, and spends no time on picking saves.
 21. A run never converges or reaches a plateau while all its live points have the very same uniform number in some dimension. It stops as stuck, whatever its `tolerance`.
 22. Rule 21 doesn't change a bit of a run whose peak the uniform numbers can resolve, or slow it down.
+23. README.md's way to merge a folder gives the merge of its real saves, whatever a killed or running job has left there. A real save that's damaged fails it, and is named.
 
 ## Other rules
 - The tolerance is relative. The estimated remaining evidence is the best live fit times the volume that's left, divided by the evidence that has been added up so far.

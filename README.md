@@ -119,16 +119,28 @@ log evidence -10.43 ± 0.13, converged
 If your jobs save to a new file after every piece, read them all back and merge the lot. This program is demo/folder.stet.
 
 ```stet
+import file_trees
 import io
 import science/nested { Run }
 
 // This has to be the mapping that the jobs used.
 fn prior(uniforms: [F64]) -> List<F64> { copy uniforms }
 
-fn read_save(file: Path) -> Run<List<F64>> { nested.load(io.read_text(file), prior) }
+data BadSave { file: Text, reason: Text }
+
+BadSave is Shown {
+  fn text(self) -> Text { "{@file}: {@reason}" }
+}
+
+fn read_save(file: Path) -> Run<List<F64>> {
+  text = io.read_text(file)
+  nested.load(text, prior) catch e { fail BadSave { file: "{file}", reason: "{e}" } }
+}
 
 pub fn merge_folder(folder: Path) -> Run<List<F64>> {
-  nested.merge(io.list_names(folder).map(name => read_save("{folder}/{name}")))
+  // A job that's saving, or was killed while it saved, has a hidden file there that isn't a save.
+  names = io.list_names(folder).filter(name => not file_trees.is_unfinished(name))
+  nested.merge(names.map(name => read_save("{folder}/{name}")))
 }
 
 fn main() {
@@ -137,6 +149,7 @@ fn main() {
 }
 ```
 
+- It passes over the unfinished files that `io.save` leaves, so it can run while jobs are saving or after they've been killed. Any other file that it can't read back fails the merge, and the failure names it.
 - When several runs have one seed, the merge uses the latest and passes over the others. They may be fresh or read back, and in any order.
 - The latest is the one that has made the most calls, whatever its reason for stopping. Between those with equal calls it's the one with the tightest `tolerance`, and then the first in the list. So if you carry on a run that converged and it runs out of calls, that's the one that's used, and `compare` may refuse the merge.
 - The result is exactly the merge that you'd get by taking the others out of the list yourself, with its endings in that order. If only one run is left, it can be carried on.
@@ -228,6 +241,7 @@ The ranges of the settings are checked at run time, wherever the compiler can't 
 - That a seed repeats its run, and that runs with different seeds share no points.
 - That a run in pieces is the run that one go makes, and that a saved run reads back exactly. tests/resuming.tests compares them to the bit, for generated models, limits and tolerances.
 - That a merge of a folder is, to the bit, the merge of its latest saves, and that adding earlier ones changes nothing. tests/folder.tests compares generated folders with a pick by hand.
+- That the program which merges a folder gives the merge of its real saves. demo/folder.tests runs it while jobs save and are killed, on a simulated disk.
 - That text is refused if it's cut short or has a character changed, and with which reason.
 - That no text makes `carry_on` panic. It rebuilds the population from the run's points, and checks on every call that they lead to the run's ending. tests/forged.tests carries on texts that were edited under a right checksum.
 - `mean`, `effective_draws`, a comparison's error, that a refusal's reason is the highest run's, and the messages.
