@@ -27,6 +27,7 @@
 21. A run never converges or reaches a plateau while all its live points have the very same uniform number in some dimension. It stops as stuck, whatever its `tolerance`.
 22. Rule 21 doesn't change a bit of a run whose peak the uniform numbers can resolve, or slow it down.
 23. README.md's way to merge a folder gives the merge of its real saves, whatever a killed or running job has left there. A real save that's damaged fails it, and is named.
+24. `merge_each` gives the merge that `merge` would of all its runs, or the same kind of refusal. It needs memory for about the saves that it uses, and so does README.md's way to merge a folder.
 
 ## Other rules
 - The tolerance is relative. The estimated remaining evidence is the best live fit times the volume that's left, divided by the evidence that has been added up so far.

@@ -30,6 +30,7 @@ demo/main.stet is a longer example, with records as parameters and merged runs. 
 |-|-|
 | `sample(settings, prior, score)` | Makes a `Run`. The parameters can be of any type. |
 | `merge(runs)` | Pools runs of one model into a `Run` with a smaller error. Of several saves of one run, it uses the latest (see below). It refuses any other seed that comes twice, and runs with different dimensions. It can't tell that runs with different seeds are of different models. |
+| `merge_each(sources, read_run)` | Gives the same as `merge(sources.map(read_run))`, but only needs memory for about the runs that it uses. The sources can be of any type, such as file names. |
 | `compare(first, second)` | Returns the `log_bayes_factor` and its `error`. It fails with `Unfinished` unless each side got to the top (see below). The error supposes that the two sides have different seeds. |
 | `save(run)` | Turns a run or a merge into one line of text. |
 | `load(text, prior)` | Reads it back, the same to the last bit, without scoring the model. |
@@ -140,7 +141,7 @@ fn read_save(file: Path) -> Run<List<F64>> {
 pub fn merge_folder(folder: Path) -> Run<List<F64>> {
   // A job that's saving, or was killed while it saved, has a hidden file there that isn't a save.
   names = io.list_names(folder).filter(name => not file_trees.is_unfinished(name))
-  nested.merge(names.map(name => read_save("{folder}/{name}")))
+  nested.merge_each(names, name => read_save("{folder}/{name}"))
 }
 
 fn main() {
@@ -150,6 +151,7 @@ fn main() {
 ```
 
 - It passes over the unfinished files that `io.save` leaves, so it can run while jobs are saving or after they've been killed. Any other file that it can't read back fails the merge, and the failure names it.
+- `merge_each` reads one file at a time, and lets go of a save once it has a later one. So it needs memory for about the saves that it uses, however many earlier ones there are. The rest of this list holds for both it and `merge`.
 - When several runs have one seed, the merge uses the latest and passes over the others. They may be fresh or read back, and in any order.
 - The latest is the one that has made the most calls, whatever its reason for stopping. Between those with equal calls it's the one with the tightest `tolerance`, and then the first in the list. So if you carry on a run that converged and it runs out of calls, that's the one that's used, and `compare` may refuse the merge.
 - The result is exactly the merge that you'd get by taking the others out of the list yourself, with its endings in that order. If only one run is left, it can be carried on.
@@ -241,6 +243,7 @@ The ranges of the settings are checked at run time, wherever the compiler can't 
 - That a seed repeats its run, and that runs with different seeds share no points.
 - That a run in pieces is the run that one go makes, and that a saved run reads back exactly. tests/resuming.tests compares them to the bit, for generated models, limits and tolerances.
 - That a merge of a folder is, to the bit, the merge of its latest saves, and that adding earlier ones changes nothing. tests/folder.tests compares generated folders with a pick by hand.
+- That `merge_each` gives the same merge or refusal as `merge`, and so loses no point. tests/folder.tests compares them on generated folders, and on every short list of some awkward runs. test/folder_memory.stet checks its memory.
 - That the program which merges a folder gives the merge of its real saves. demo/folder.tests runs it while jobs save and are killed, on a simulated disk.
 - That text is refused if it's cut short or has a character changed, and with which reason.
 - That no text makes `carry_on` panic. It rebuilds the population from the run's points, and checks on every call that they lead to the run's ending. tests/forged.tests carries on texts that were edited under a right checksum.

@@ -84,6 +84,14 @@ pub fn merge<P: Owned + Copy>(runs: [Run<P>]) -> Run<P> fails MergeError {
   run.merge(runs)
 }
 
+// Gives the same as `merge(sources.map(read_run))`, but only needs memory for about the runs that
+// it uses, however many earlier saves there are. `read_run` is called once for each source, in
+// order.
+pub fn merge_each<S, P: Owned + Copy, E>(sources: [S], read_run: fn(S) -> Run<P> fails E) -> Run<P>
+    fails E | MergeError {
+  run.merge_each(sources, read_run)
+}
+
 // Says how much better the first model explains the data than the second. It fails unless each has
 // a run that converged or reached a plateau, and no run that was cut short on something higher.
 pub fn compare<A: Owned, B: Owned>(first: Run<A>, second: Run<B>) -> Comparison fails Unfinished {

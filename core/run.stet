@@ -439,6 +439,41 @@ fn is_later(one: Ending, other: Ending) -> Bool {
   one.settings.tolerance < other.settings.tolerance
 }
 
+// Gives what `merge` would for all the runs, but lets go of each earlier save as it goes.
+pub fn merge_each<S, P: Owned + Copy, E>(sources: [S], read_run: fn(S) -> Run<P> fails E) -> Run<P>
+    fails E | MergeError {
+  var by_seed = Map<Int, List<Held<P>>>()
+  for at, source in sources {
+    next = Held { at, run: read_run(source) }
+    edit held = by_seed.get_or_insert(next.run.endings[0].settings.seed, [])
+    if held.any(other => other.replaces(next)) { continue }
+    held.retain(other => not next.replaces(other))
+    held.push(next)
+  }
+
+  var kept = List<Held<P>>()
+  for _, held in take by_seed { kept.append(held) }
+  kept.sort_by(one => one.at)
+
+  var runs = List<Run<P>>()
+  for one in take kept { runs.push(take one.run) }
+  merge(runs)
+}
+
+// A run that has been read, and its position among the sources.
+data Held<P: Owned> { at: Int, run: Run<P> }
+
+// Returns true if this is a later save of the other run, which has its seed. Whichever run `merge`
+// then uses, it has this one's points, and so the other's, or else the list is refused anyway.
+fn Held.replaces(self, other: Held<P>) -> Bool {
+  [own] = @run.endings else return false
+  [theirs] = other.run.endings else return false
+  dimensions = own.settings.dimensions
+  (is_later(own, theirs) or (not is_later(theirs, own) and @at < other.at))
+    and theirs.settings.dimensions == dimensions
+    and @run.journals[0].value.has_points_of(other.run.journals[0].value, dimensions)
+}
+
 // Merges all of the runs, and so refuses any seed that comes twice.
 fn pool<P: Owned + Copy>(runs: [Run<P>]) -> Run<P> fails MergeError {
   claim if succeeds { result.draws.size == runs.sum(run => run.draws.size) }

@@ -19,7 +19,7 @@ fn read_save(file: Path) -> Run<List<F64>> {
 pub fn merge_folder(folder: Path) -> Run<List<F64>> {
   // A job that's saving, or was killed while it saved, has a hidden file there that isn't a save.
   names = io.list_names(folder).filter(name => not file_trees.is_unfinished(name))
-  nested.merge(names.map(name => read_save("{folder}/{name}")))
+  nested.merge_each(names, name => read_save("{folder}/{name}"))
 }
 
 fn main() {

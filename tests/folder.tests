@@ -240,3 +240,72 @@ test "whatever runs share a seed, a merge has every draw or is refused" (strange
     expect nested.merge(runs) fails :same_seed(_)
   }
 }
+
+// Expects the very merge that the whole list gives, or a refusal of the same kind.
+fn expect_same_one_by_one(runs: [Drawn]) {
+  merged = nested.merge(runs) catch reason {
+    match reason {
+      :same_seed(_) => expect nested.merge_each(runs, run => run) fails :same_seed(_)
+      :no_runs => expect nested.merge_each(runs, run => run) fails :no_runs
+      :different_dimensions =>
+        expect nested.merge_each(runs, run => run) fails :different_dimensions
+    }
+
+    return
+  }
+
+  expect_same(nested.merge_each(runs, run => run), merged)
+}
+
+test "any folder merges the same when its saves are read one by one" (
+  model: Model,
+  dimensions: Few,
+  folder: Folder,
+) {
+  expect_same_one_by_one(folder.map(save => save.make(model, dimensions)))
+}
+
+test "saves that are read one by one are merged or refused as a list is, whatever is among them" {
+  set_time_limit(120s)
+  line = Settings { dimensions: 1, seed: 2, population: 3, sweeps: 2 }
+  whole = Model.stairs.run(line)
+  other_seed = Model.stairs.run(Settings { ..line, seed: 3 })
+  choices = [
+    whole,
+    Model.stairs.carry_on(whole, max_calls: 1000),
+    Model.stairs.run(Settings { ..line, max_calls: 3 }),
+    // This has more calls than the save above and lacks a point of it. The whole run has them all.
+    Model.stairs.run(Settings { ..line, population: 2, sweeps: 3, max_calls: 5 }),
+    Model.bell.run(line),
+    Model.stairs.run(Settings { ..line, dimensions: 2, max_calls: 3 }),
+    other_seed,
+    nested.merge([whole, other_seed]),
+    nested.merge([other_seed, Model.stairs.run(Settings { ..line, seed: 4 })]),
+  ]
+
+  expect nested.merge([choices[2], choices[3]]) fails :same_seed(2)
+  expect nested.merge([choices[2], choices[3], whole]) == whole
+
+  // This tries every list of up to four.
+  var lists: List<List<Drawn>> = [[]]
+  for size in 0..=4 {
+    for runs in lists { expect_same_one_by_one(runs) }
+    if size < 4 {
+      lists = lists.flat_map(runs => choices.map(run => runs + [run]))
+    }
+  }
+}
+
+type Unreadable { source: Int }
+
+test "sources are read once each and in order, until one fails" {
+  run = Model.bell.run(short)
+  var seen = List<Int>()
+  expect nested.merge_each([7, 8, 9, 10], source => {
+    seen.push(source)
+    if source == 9 { fail Unreadable { source } }
+    run
+  }) fails Unreadable { source: 9 }
+
+  expect seen == [7, 8, 9]
+}
