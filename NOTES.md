@@ -8,7 +8,7 @@
 2. Each replacement beats the threshold in force.
 3. Tied points retire together, and the volume shrinks as it should for a population that loses them all before any is replaced.
 4. A run reports convergence only when the estimated remaining evidence is below tolerance. Any other stop gives its reason.
-5. The evidence is right to within about its stated error, if the run finished, found every peak and walked far enough. The weights of the draws add up to 1, to within rounding.
+5. The evidence is right to within about its stated error, if the run had a population of 10 or more, finished, found every peak and walked far enough. A smaller population can state an error that's far too small. The weights of the draws add up to 1, to within rounding.
 6. A merge loses no draw, and never counts a run twice. So it only passes over a run whose points are all in the run that it uses for that seed, and otherwise refuses the list.
 7. A score that isn't a number never gets into a result.
 8. The model is never scored more than `max_calls` times, counting from the run's very beginning.

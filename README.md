@@ -47,7 +47,7 @@ demo/main.stet is a longer example, with records as parameters and merged runs. 
 |-|-|-|
 | `dimensions` | | How many uniform numbers `prior` takes. |
 | `seed` | | The same seed repeats a run. |
-| `population` | 500 | How many points are live, at least 2. Four times as many halve the error. |
+| `population` | 500 | How many points are live, at least 2. Four times as many halve the error. The error is only promised for 10 or more: with fewer, a run can state one that's far too small. |
 | `tolerance` | 0.01 | The remaining evidence that's small enough, as a multiple of the evidence so far. It's above 0. |
 | `sweeps` | 3, or enough for 48 moves | How far each replacement walks, at least 1. A sweep is two slice moves for each dimension. |
 | `max_calls` | no limit | The most times that `score` is called, at least `population`. |

@@ -13,6 +13,7 @@ pub data Settings {
   // The same seed gives the same run. Runs that will be merged need different seeds.
   seed: Int,
   // How many points are live. Four times as many halve the error, and miss fewer small peaks.
+  // With fewer than 10, the stated error can be far too small.
   population: Size = 500,
   // The run has converged once the remaining evidence is estimated at less than this multiple of
   // the evidence so far.

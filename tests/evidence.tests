@@ -1,5 +1,6 @@
 import nested { Score, Settings }
 import ./models { bell, boxed, expect_evidence, log_normal, on_unit_line, small }
+import ./pieces { Drawn, Model, evidence }
 
 data Pair { x: F64, y: F64 }
 
@@ -94,4 +95,21 @@ test "steps of equal score get their right weights" {
   expect run.error < 0.1
   expect_evidence(run, (0.8 + 1.8 + 2.0).ln())
   expect run.draws.chunks_by(draw => draw.weight).size == 3
+}
+
+fn bell_run(population: Size, seed: Int) -> Drawn {
+  Model.bell.run(Settings { dimensions: 1, seed, population })
+}
+
+test "a tiny population still runs, though its error can be far too small" {
+  run = bell_run(population: 2, seed: 76)
+  expect run.is_converged() and evidence(run) == "2.56 ± 0.02"
+}
+
+test "a population of 10 doesn't miss by five times its error" {
+  set_time_limit(120s)
+  for seed in 1..=2000 {
+    run = bell_run(population: 10, seed)
+    expect run.log_evidence.abs() < 5.0 * run.error
+  }
 }
