@@ -12,7 +12,7 @@
 6. A merge loses no draw, and never counts a run twice. So it only passes over a run whose points are all in the run that it uses for that seed, and otherwise refuses the list.
 7. A score that isn't a number never gets into a result.
 8. The model is never scored more than `max_calls` times, counting from the run's very beginning.
-9. `compare` refuses a side that has no run which converged or reached a plateau, or in which a run was cut short on a peak that those runs missed.
+9. `compare` refuses a side that has no run which converged or reached a plateau. It also refuses one in which a run that was cut short got higher than all of those, unless the highest of them converged and the evidence above its best score is estimated at less than its `tolerance`. So it may accept a side in which a run was cut short just after reaching a peak that the finished runs missed, since nothing can tell that point from a lucky one.
 10. `compare` never accepts a side that has parameters to fit and whose draws all have one score.
 11. A run's reason is `:flat_start` just when it has 1 or more dimensions and its first points all tied at a score that isn't impossible, whatever its `tolerance` and `max_calls`.
 12. Each draw's score is the score that the model gave, however low.

@@ -70,7 +70,7 @@ A run never converges or reaches a plateau while all its live points have the ve
 
 A mapping reaches much further into a tail near 0 than near 1, because F64s are much closer together there. For an exponential prior, `-ln(1 - u)` never gets past 36.7, so data at 50 leave the run stuck. Written as `-ln(u)`, the same prior gives the right evidence.
 
-A run has finished if it converged or reached a plateau, and `compare` needs one that has on each side. A flat start hasn't, and counts as a run that was cut short. A merge may also hold runs that haven't finished. If one of those got higher than every finished run, the merge is refused, unless the highest finished run converged and the evidence above its best score is estimated at less than its `tolerance`. So a point that has only touched the foot of a hidden peak can pass for luck.
+A run has finished if it converged or reached a plateau, and `compare` needs one that has on each side. A flat start hasn't, and counts as a run that was cut short. A merge may also hold runs that haven't finished. If one of those got higher than every finished run, the merge is refused, unless the highest finished run converged and the evidence above its best score is estimated at less than its `tolerance`. So a run that was cut short just after it reached a hidden peak can pass, and the evidence then leaves that peak out. Nothing can tell its best point from a lucky one.
 
 The error covers the randomness in how the volume shrinks. It can't cover a peak that no point found, a run that was cut short, or walks too short to forget where they began. For a model with thin curved ridges or several peaks, see whether the answer holds with more `sweeps` and a larger `population`. With four thin curved ridges in 8 dimensions, runs at the default `sweeps` scattered 2.5 times as far as their errors said, and 1.4 times with `sweeps: 30`.
 

@@ -93,7 +93,8 @@ pub fn merge_each<S, P: Owned + Copy, E>(sources: [S], read_run: fn(S) -> Run<P>
 }
 
 // Says how much better the first model explains the data than the second. It fails unless each has
-// a run that converged or reached a plateau, and no run that was cut short on something higher.
+// a run that converged or reached a plateau, and no run that was cut short on something higher. But
+// a point above a converged run's best passes for luck if little evidence seems to lie up there.
 pub fn compare<A: Owned, B: Owned>(first: Run<A>, second: Run<B>) -> Comparison fails Unfinished {
   claim same as comparison.compare
 

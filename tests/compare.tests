@@ -1,5 +1,6 @@
 import nested { Run, Settings, Stop, Unfinished }
 import ./models { bell, on_unit_line, small }
+import ./pieces { Model, evidence }
 
 // Its log evidence is 0, with no error.
 fn flat() -> Run<F64> { nested.sample(small(0, seed: -1), _ => 0.5, _ => 0.0) }
@@ -80,4 +81,18 @@ test "a run that got a little higher on the same hill before it was cut short is
   for run in higher {
     expect nested.compare(nested.merge([finished, run]), flat()) succeeds
   }
+}
+
+// The log evidence is 4.62, and the broad peak tops out at 13.84.
+test "a run that was cut short just after it reached a hidden peak passes for luck" {
+  set_time_limit(120s)
+  finished = Model.spike.run(Settings { dimensions: 10, seed: 3 })
+  cut_short = Model.spike.run(Settings { dimensions: 10, seed: 8, max_calls: 1_500_000 })
+  expect finished.is_converged() and finished.endings[0].best.to_fixed(2) == "13.45"
+  expect cut_short.endings[0].stop == :out_of_calls
+  expect cut_short.endings[0].best.to_fixed(2) == "18.63"
+
+  merged = nested.merge([finished, cut_short])
+  expect evidence(merged) == "-0.01 ± 0.09"
+  expect nested.compare(merged, flat()).log_bayes_factor == merged.log_evidence
 }
