@@ -1,7 +1,7 @@
 # Notes
 
 ## Open questions
-- Should a merge pass over a run that has the latest one's seed, but isn't a save of it? That happens if a seed is used again with another `population`, `sweeps` or model. The ticket would pass over it, on the ground that the latest has all its work. But here the latest doesn't, so draws would be lost without a word, against rule 6, and they might be the only ones on a peak. For now that list is still refused with `:same_seed`.
+None.
 
 ## Rules that must always hold
 1. Retired scores never decrease, in one run or in a merge of several.
@@ -9,7 +9,7 @@
 3. Tied points retire together, and the volume shrinks as it should for a population that loses them all before any is replaced.
 4. A run reports convergence only when the estimated remaining evidence is below tolerance. Any other stop gives its reason.
 5. The evidence is right to within about its stated error, if the run had a population of 10 or more, finished, found every peak and walked far enough. A smaller population can state an error that's far too small. The weights of the draws add up to 1, to within rounding.
-6. A merge loses no draw, and never counts a run twice. So it only passes over a run whose points are all in the run that it uses for that seed, and otherwise refuses the list.
+6. A merge loses no draw, and never counts a run twice. So it only passes over a run whose points are all in the run that it uses for that seed, and otherwise refuses the list, as when a run has the latest one's seed but isn't a save of it.
 7. A score that isn't a number never gets into a result.
 8. The model is never scored more than `max_calls` times, counting from the run's very beginning.
 9. `compare` refuses a side that has no run which converged or reached a plateau. It also refuses one in which a run that was cut short got higher than all of those, unless the highest of them converged and the evidence above its best score is estimated at less than its `tolerance`. So it may accept a side in which a run was cut short just after reaching a peak that the finished runs missed, since nothing can tell that point from a lucky one.
