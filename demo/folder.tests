@@ -62,6 +62,47 @@ test "a real save that's damaged fails the merge, and is named" {
   expect outcome.log.contains("the saved run has been cut short or changed")
 }
 
+fn save_as(name: Str, run: Drawn) { io.save("saves/{name}", nested.save(run)) }
+
+fn in_the_plane(seed: Int, max_calls: Size? = none) -> Drawn {
+  Model.bell.run(Settings { dimensions: 2, seed, max_calls })
+}
+
+fn save_a_merge_and_two_pieces() {
+  io.make_folders("saves")
+  save_as("1-and-2.txt", nested.merge([in_the_plane(1), in_the_plane(2)]))
+  save_as("3-early.txt", in_the_plane(3, max_calls: 100_000))
+  save_as("3-end.txt", in_the_plane(3))
+}
+
+fn expect_failure(message: Str) {
+  outcome = run_main()
+  expect outcome.code == 1 and outcome.output == "" and outcome.log.contains(message)
+}
+
+test "a folder may hold a merge, but not beside a save of one of its seeds" {
+  save_a_merge_and_two_pieces()
+  output = "log evidence -0.02 ± 0.05, 3 of 3 converged, from 16218 draws\n"
+  expect run_main() == Outcome { code: 0, output }
+
+  save_as("1-early.txt", in_the_plane(1, max_calls: 100_000))
+  expect_failure("two runs have the seed 1, so they aren't independent")
+}
+
+test "a file that isn't a save fails the merge, and is named" {
+  save_a_merge_and_two_pieces()
+  io.save("saves/notes.txt", "hello")
+  expect_failure("saves/notes.txt: the text isn't a saved run")
+}
+
+test "a folder that's empty, or only has an unfinished file, has no runs to merge" {
+  io.make_folders("saves")
+  expect_failure("there are no runs to merge")
+
+  Fs.write_file("saves/.1-700000.txt.7efe274493e9fc72.saving~", "")
+  expect_failure("there are no runs to merge")
+}
+
 // It takes three pieces to end.
 fn short_job(seed: Int) -> Settings {
   Settings { dimensions: 1, seed, population: 3, tolerance: 1.0, sweeps: 1 }

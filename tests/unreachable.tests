@@ -59,6 +59,59 @@ test "a run that's saved on its way to a far tail gets stuck just as it does in 
   expect_same(nested.carry_on(reloaded(run), numbers, _ => panic("it was scored"), 0.01), run)
 }
 
+fn Landscape.carry_on(self, run: Drawn, tolerance: F64) -> Drawn {
+  nested.carry_on(run, numbers, at => @score(at), tolerance)
+}
+
+// A run's draws, calls and `remaining`.
+fn figures(run: Drawn) -> (Int, Int, F64) {
+  (run.draws.size, run.endings[0].calls, run.endings[0].remaining)
+}
+
+test "a run that was already stuck keeps its estimate of what remains, whichever the cause" {
+  set_time_limit(120s)
+  (dimensions, shares_a_number, expected) = each(
+    (1, false, (14_397, 5_485_162, 1.5831846557588993e50)),
+    (2, true, (19_660, 5_671_072, 37081.969518468286)),
+  )
+
+  run = far.run(Settings { dimensions, seed: 1 })
+  expect run.endings[0].stop == :stuck and figures(run) == expected
+  expect live_ones_share_a_number(run) == shares_a_number
+
+  further = nested.carry_on(reloaded(run), numbers, _ => panic("it was scored"), 1e-6)
+  expect further.endings[0].stop == :stuck and figures(further) == expected
+}
+
+// A run converges on it at the default tolerance, and gets stuck at a tighter one.
+const fine_needle = Landscape { peak: :needle(1e-15) }
+
+test "a run that converged gets stuck at a tighter tolerance, just as it does in one go" {
+  set_time_limit(120s)
+  converged = fine_needle.run(plane)
+  expect converged.is_converged() and converged.draws.size == 20_913
+  expect nested.compare(converged, fixed()) succeeds
+
+  stuck = fine_needle.carry_on(reloaded(converged), 1e-6)
+  expect_stuck(stuck)
+  expect figures(stuck) == (21_884, 11_876_733, 0.0014207733547770664)
+  expect_same(stuck, fine_needle.run(Settings { ..plane, tolerance: 1e-6 }))
+}
+
+test "a later save that's stuck is used in place of one that converged" {
+  set_time_limit(120s)
+  converged = fine_needle.run(plane)
+  stuck = fine_needle.carry_on(reloaded(converged), 1e-6)
+  alone = nested.merge([converged, stuck])
+  expect_same(alone, stuck)
+  expect_stuck(alone)
+
+  merged = nested.merge([converged, stuck, fine_needle.run(Settings { ..plane, seed: 2 })])
+  reasons = "1 of 2 stopped because a search for a better point couldn't move, 1 of 2 converged"
+  expect "{merged}" == "log evidence -0.07 ± 0.19, {reasons}" and merged.draws.size == 42_861
+  expect nested.compare(merged, fixed()) succeeds
+}
+
 // A save ends with a checksum of every point that its run made.
 fn outline(run: Drawn) -> Text {
   "{run.endings[0].stop.name} {evidence(run)} {run.draws.size} {nested.save(run).last_bytes(8)}"
