@@ -54,30 +54,48 @@ spec fn has_its_points_used<P: Owned>(runs: [Run<P>], at: Int) -> Bool {
   }
 }
 
-// `latest` has the position of each seed's latest single run, among those before `end`.
-spec fn picks_latest<P: Owned>(latest: Map<Int, Int>, runs: [Run<P>], end: Int) -> Bool {
-  (every seed, last in latest {
-    0 <= last < min(end, runs.size)
-      and runs[last].endings.size == 1
-      and runs[last].endings[0].settings.seed == seed
-  })
+// `latest` has each seed's latest single run, among those before `end`.
+spec fn picks_latest<P: Owned>(latest: Map<Int, Save>, runs: [Run<P>], end: Int) -> Bool {
+  (every seed, last in latest { last.at < end and last.seed == seed and is_among(last, runs) })
     and every at in 0..min(end, runs.size) {
       if runs[at].endings.size == 1 {
         latest.get(runs[at].endings[0].settings.seed) is some(last)
-          and (last == at or outdates(runs, last, at))
+          and (last.at == at or outdates(runs, last.at, at))
       }
     }
 }
 
-proof fn picked_is_latest<P: Owned>(latest: Map<Int, Int>, runs: [Run<P>], at: Int) {
+// The save describes the single run that's at its position.
+spec fn is_among<P: Owned>(save: Save, runs: [Run<P>]) -> Bool {
+  if not (0 <= save.at < runs.size and runs[save.at].endings.size == 1) { return false }
+  ending = runs[save.at].endings[0]
+  save.seed == ending.settings.seed
+    and save.dimensions == ending.settings.dimensions
+    and save.calls == ending.calls
+    and save.tolerance == ending.settings.tolerance
+    and identical(save.journal, runs[save.at].journals[0].value)
+}
+
+proof fn picked_is_latest<P: Owned>(latest: Map<Int, Save>, runs: [Run<P>], at: Int) {
   require picks_latest(latest, runs, runs.size), 0 <= at < runs.size
 
   claim if runs[at].endings.size == 1 {
     latest.get(runs[at].endings[0].settings.seed) is some(last)
-      and is_latest(runs, last)
-      and (last == at or outdates(runs, last, at))
+      and is_among(last, runs)
+      and is_latest(runs, last.at)
+      and (last.at == at or outdates(runs, last.at, at))
   } else {
     is_latest(runs, at)
+  }
+}
+
+proof fn first_dimensions_agree<P: Owned>(runs: [Run<P>]) {
+  spec given = runs.flat_map(run => run.endings)
+
+  require dimensions_agree(given)
+
+  claim every run in runs {
+    run.endings[0].settings.dimensions == given[0].settings.dimensions
   }
 }
 

@@ -53,22 +53,7 @@ pub fn merge<P: Owned + Copy>(runs: [Run<P>]) -> Run<P> fails MergeError {
 // Gives what `merge` would for all the runs, but lets go of each earlier save as it goes.
 pub fn merge_each<S, P: Owned + Copy, E>(sources: [S], read_run: fn(S) -> Run<P> fails E) -> Run<P>
     fails E | MergeError {
-  var by_seed = Map<Int, List<Held<P>>>()
-  for at, source in sources {
-    next = Held { at, run: read_run(source) }
-    edit held = by_seed.get_or_insert(next.run.endings[0].settings.seed, [])
-    if held.any(other => other.replaces(next)) { continue }
-    held.retain(other => not next.replaces(other))
-    held.push(next)
-  }
-
-  var kept = List<Held<P>>()
-  for _, held in take by_seed { kept.append(held) }
-  kept.sort_by(one => one.at)
-
-  var runs = List<Run<P>>()
-  for one in take kept { runs.push(take one.run) }
-  merge(runs)
+  merge(read_without_earlier_saves(sources, read_run))
 }
 
 // Merges all of the runs, and so refuses any seed that comes twice.
