@@ -151,7 +151,7 @@ pub fn Population.is_level(self) -> Bool {
 }
 
 // Returns true if the live points all have the very same uniform number in some dimension.
-pub fn Population.is_collapsed(self, dimensions: Size) -> Bool {
+pub fn Population.shares_a_number(self, dimensions: Size) -> Bool {
   require not @heap.is_empty()
 
   claim result == share_a_number(@heap.items(), dimensions)

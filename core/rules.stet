@@ -4,7 +4,7 @@ part proofs/rules
 import ./layers { Threshold, beats }
 import ./population { Point, Population }
 import ./run { Draw, Run, are_at, scores_of }
-import ./sampler { Ending, Settings, Stop, bears_out, is_explored }
+import ./sampler { Ending, Phase, Settings, Stop, bears_out, is_explored, phase_of }
 import ./tally { Score, impossible, tally_of }
 
 // What a draw keeps of its point, apart from the parameters that the position maps to.
@@ -27,12 +27,16 @@ pub spec fn shows_its_reason(scores: [Score], ending: Ending) -> Bool {
   match ending.stop {
     // Something that fits has retired, so there's evidence to measure the remainder against.
     :converged => retired > 0 and scores[retired - 1] > impossible
-    :plateau | :flat_start => retired >= 0
-      and (ending.stop == :flat_start) == (ending.settings.dimensions > 0 and retired == 0)
-      and every i in retired..scores.size { impossible < scores[i] == scores[retired] }
+    :plateau => (ending.settings.dimensions == 0 or retired > 0) and tie_from(scores, retired)
+    :flat_start => ending.settings.dimensions > 0 and retired == 0 and tie_from(scores, retired)
     :no_fit => retired == 0 and every score in scores { score == impossible }
     :stuck | :out_of_calls => true
   }
+}
+
+// The scores from `first` on all tie, and fit.
+spec fn tie_from(scores: [Score], first: Int) -> Bool {
+  first >= 0 and every i in first..scores.size { impossible < scores[i] == scores[first] }
 }
 
 // There are parameters to fit, and the first points, which have no threshold, all tie and fit.
@@ -43,9 +47,12 @@ pub spec fn started_flat<P: Owned>(draws: [Draw<P>], settings: Settings) -> Bool
 }
 
 // How many of the scores had retired when the run stopped.
-spec fn retired_at_stop(scores: [Score], size: Int, was_refilling: Bool) -> Int {
-  // While it's being refilled, the live ones are those that too few others reach to fill it.
-  if was_refilling { scores.count(score => fills(scores, score, size)) } else { scores.size - size }
+spec fn retired_at_stop(scores: [Score], size: Int, phase: Phase) -> Int {
+  match phase {
+    :full => scores.size - size
+    // The live ones are those that too few others reach to fill the population.
+    :refilling => scores.count(score => fills(scores, score, size))
+  }
 }
 
 spec fn fills(scores: [Score], least: Score, size: Int) -> Bool {
@@ -54,8 +61,8 @@ spec fn fills(scores: [Score], least: Score, size: Int) -> Bool {
 
 // `best` is the best of the scores, and `remaining` is the estimate for it and those that had
 // retired.
-pub spec fn estimates_what_remains(scores: [Score], ending: Ending, was_refilling: Bool) -> Bool {
-  retired = retired_at_stop(scores, ending.settings.population, was_refilling)
+pub spec fn estimates_what_remains(scores: [Score], ending: Ending, phase: Phase) -> Bool {
+  retired = retired_at_stop(scores, ending.settings.population, phase)
   0 <= retired <= scores.size
     and is_best(ending.best, scores)
     and identical(

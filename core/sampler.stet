@@ -64,33 +64,44 @@ pub type Ending {
 // Says that a population is as its reason for stopping says.
 pub spec fn bears_out(population: Population, settings: Settings, stop: Stop) -> Bool {
   live = population.live()
+  is_full = live.size == settings.population
+  has_retired = not population.retired.is_empty()
+  is_refilling = has_retired and live.size < settings.population
   is_small = population.remaining() < settings.tolerance
-  is_collapsed = share_a_number(live, settings.dimensions)
+  shares_a_number = share_a_number(live, settings.dimensions)
+  ties_and_fits = every point in live { impossible < point.score == population.best }
   match stop {
-    :converged => live.size == settings.population and is_small and not is_collapsed
-    :plateau | :flat_start => live.size == settings.population
+    :converged => is_full and is_small and not shares_a_number
+    :plateau => is_full
       and not is_small
-      and (stop == :flat_start or not is_collapsed)
-      and (stop == :flat_start) == (settings.dimensions > 0 and population.retired.is_empty())
-      and every point in live { impossible < point.score == population.best }
-    :no_fit => live.size == settings.population
-      and not is_small
-      and every point in live { point.score == impossible }
-    :stuck | :out_of_calls => not population.retired.is_empty()
-      and (live.size < settings.population
-        or (stop == :stuck and live.size == settings.population and is_collapsed))
+      and ties_and_fits
+      and not shares_a_number
+      and (settings.dimensions == 0 or has_retired)
+    :flat_start =>
+      is_full and not is_small and ties_and_fits and settings.dimensions > 0 and not has_retired
+    :no_fit => is_full and not is_small and every point in live { point.score == impossible }
+    :stuck => is_refilling or (is_full and has_retired and shares_a_number)
+    :out_of_calls => is_refilling
   }
 }
 
+// Whether a run had all its live points when it stopped, or was partway through replacing some.
+pub spec type Phase = full | refilling
+
+pub spec fn phase_of(population: Population, settings: Settings) -> Phase {
+  if population.live().size < settings.population { :refilling } else { :full }
+}
+
+// These are the two ways to get stuck.
 pub spec fn a_search_was_stuck() -> Bool { slice.find_better returned none }
+pub spec fn a_number_was_shared() -> Bool { Population.shares_a_number returned true }
 
-pub spec fn points_collapsed() -> Bool { Population.is_collapsed returned true }
+pub spec fn got_stuck() -> Bool { a_search_was_stuck() or a_number_was_shared() }
 
-// A search couldn't move, or else the live points came to share a number.
-pub spec fn got_stuck() -> Bool { a_search_was_stuck() or points_collapsed() }
-
-// The run stopped partway through replacing points.
-pub spec fn was_refilling(stop: Stop) -> Bool { stop == :out_of_calls or a_search_was_stuck() }
+// The phase that a run was in if it stopped for this reason.
+pub spec fn phase_at(stop: Stop) -> Phase {
+  if stop == :out_of_calls or a_search_was_stuck() { :refilling } else { :full }
+}
 
 pub spec fn points_made() -> [Point] { next_point.calls.filter_map(call => call.result else none) }
 
@@ -138,7 +149,7 @@ pub fn explore<E>(settings: Settings, score_at: fn([F64]) -> F64 fails E) -> Sto
   claim if succeeds { is_explored(result.population, result.ending) }
   claim if succeeds { (result.ending.stop == :stuck) == got_stuck() } except [score_at]
   claim if succeeds {
-    was_refilling(result.ending.stop) == (result.population.live().size < settings.population)
+    phase_of(result.population, settings) == phase_at(result.ending.stop)
   } except [score_at]
 
   claim if succeeds { is_permutation(result.population.points(), points_made()) } except [score_at]
@@ -227,8 +238,8 @@ pub fn replay(take journal: Journal, settings: Settings, stop: Stop, calls: Int)
   was_searching = reason is none and not population.retired.is_empty()
   if not (reason == stop or (was_searching and stop is :stuck | :out_of_calls)) { return none }
 
-  // A save from before collapses were caught may have begun a search after one. Its `remaining` was
-  // estimated a layer later, so it wouldn't read back the same.
+  // An old save may have begun a search after its live points came to share a number. Its
+  // `remaining` was estimated a layer later, so it wouldn't read back the same.
   if reason == :stuck and not journal.paid.is_empty() { return none }
 
   stopped_at(population, journal, settings, stop, calls)
@@ -247,9 +258,7 @@ fn advance<E>(
   claim if succeeds { population.never_left_a_level_start() }
   claim if succeeds { bears_out(population, settings, result) }
   claim if succeeds { (result == :stuck) == got_stuck() } except [score_at]
-  claim if succeeds {
-    was_refilling(result) == (population.live().size < settings.population)
-  } except [score_at]
+  claim if succeeds { phase_of(population, settings) == phase_at(result) } except [score_at]
 
   claim if succeeds {
     is_permutation(population.points(), (old population).points() + points_made())
@@ -364,7 +373,7 @@ fn reason_to_stop(population: Population, settings: Settings) -> Stop? {
 
   // Once the points have closed in on one number, an F64 can't follow the peak any further, and the
   // evidence may be far out. That's judged first, so that no tolerance can hide it.
-  if not population.retired.is_empty() and population.is_collapsed(settings.dimensions) {
+  if not population.retired.is_empty() and population.shares_a_number(settings.dimensions) {
     return :stuck
   }
 

@@ -17,7 +17,7 @@ pub proof fn follow_from_the_points<P: Owned>(
   claim is_permutation(run.draws.map(draw_marks), stopped.points().map(point_marks))
   claim shrinks_only_at_the_end(run, size)
     and shows_its_reason(scores_of(run.draws), ending)
-    and estimates_what_remains(scores_of(run.draws), ending, stopped.live().size < size)
+    and estimates_what_remains(scores_of(run.draws), ending, phase_of(stopped, ending.settings))
 
   prove identical(run.draws.map(draw_marks), points.map(point_marks))
   prove identical(scores_of(run.draws), points.map(point => point.score))
@@ -110,7 +110,7 @@ proof fn remaining_is_estimated(stopped: Population, points: [Point], ending: En
 
   spec scores = points.map(point => point.score)
 
-  claim estimates_what_remains(scores, ending, stopped.live().size < ending.settings.population)
+  claim estimates_what_remains(scores, ending, phase_of(stopped, ending.settings))
 
   size = ending.settings.population
   retired = stopped.retired.size

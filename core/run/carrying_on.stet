@@ -25,8 +25,8 @@ pub fn carry_on<P: Owned, E>(
 
   spec was = run.endings[0]
   spec is_looser = tolerance > was.settings.tolerance
-  spec is_short = max_calls is some(most) and most < was.calls
-  spec is_refused = run.endings.size > 1 or is_looser or is_short
+  spec has_too_few_calls = max_calls is some(most) and most < was.calls
+  spec is_refused = run.endings.size > 1 or is_looser or has_too_few_calls
 
   // Each refusal has its own reason, the first that applies is given, and nothing has been scored.
   claim if is_refused { (fails CarryOnError) and model_calls() == 0 } except [prior, score]
@@ -34,7 +34,7 @@ pub fn carry_on<P: Owned, E>(
     match reason {
       :merged => run.endings.size > 1
       :looser_tolerance(_) => run.endings.size == 1 and is_looser
-      :too_few_calls(_) => run.endings.size == 1 and not is_looser and is_short
+      :too_few_calls(_) => run.endings.size == 1 and not is_looser and has_too_few_calls
     }
   }
 
@@ -51,8 +51,11 @@ pub fn carry_on<P: Owned, E>(
   // A stuck run's draws don't show whether its population was full.
   claim if succeeds {
     (scores, ending) = (scores_of(result.draws), result.endings[0])
-    rules.estimates_what_remains(scores, ending, ending.stop == :out_of_calls)
-      or (ending.stop == :stuck and rules.estimates_what_remains(scores, ending, true))
+    rules.estimates_what_remains(
+      scores,
+      ending,
+      if ending.stop == :out_of_calls { :refilling } else { :full },
+    ) or (ending.stop == :stuck and rules.estimates_what_remains(scores, ending, :refilling))
   }
 
   claim if succeeds {

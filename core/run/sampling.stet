@@ -20,7 +20,7 @@ pub fn sample<P: Owned, E>(
   // However it stopped, `best` and `remaining` are those of the points that it returns.
   claim if succeeds {
     ending = result.endings[0]
-    rules.estimates_what_remains(scores_of(result.draws), ending, was_refilling(ending.stop))
+    rules.estimates_what_remains(scores_of(result.draws), ending, phase_at(ending.stop))
   } except [prior, score]
 
   // The reason for stopping is true. Ending's own claims cover `remaining` and `:out_of_calls`.
@@ -67,8 +67,11 @@ fn finish<P: Owned, E>(take stopped: Stopped, prior: fn([F64]) -> P fails E) -> 
 
   claim if succeeds { rules.shows_its_reason(scores_of(result.draws), ending) }
   claim if succeeds {
-    is_short = at_stop.live().size < ending.settings.population
-    rules.estimates_what_remains(scores_of(result.draws), ending, is_short)
+    rules.estimates_what_remains(
+      scores_of(result.draws),
+      ending,
+      phase_of(at_stop, ending.settings),
+    )
   }
 
   claim if succeeds {
