@@ -209,7 +209,7 @@ The proofs of `sample` and `carry_on` are in core/run.stet, and see the model as
 - A run fails if the model fails or gives a score of NaN or positive infinity, and for no other reason.
 
 **In `carry_on`**
-- The new run's populations, `best`, `remaining` and reason for stopping are true of its draws, as for `sample`, leaving out the row for `:stuck`. A stuck run's `remaining` is that of a full population or of one that was being refilled, but which is only tested. That it keeps the old run's draws, and is the run that one go would make, is only tested.
+- The new run's populations, `best`, `remaining` and reason for stopping are true of its draws, as for `sample`. A run that was already stuck makes no search, so for it the cause is a shared number if replaying its points finds one, and otherwise a search. That it keeps the old run's draws, and is the run that one go would make, is only tested.
 - A merge, a looser `tolerance` and too few `max_calls` are refused, in that order, and nothing is scored. Otherwise it fails just if the model fails or gives a bad score.
 - The new run has the old settings, with the given `tolerance` and `max_calls`.
 - Its `calls` are the old run's plus the times that the model was scored, and even if it fails they have kept to `max_calls`.

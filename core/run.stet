@@ -11,7 +11,7 @@ import ./journal { Journal }
 import ./layers { Layer, Threshold, are_grouped, beats }
 import ./population { Point }
 import ./rules
-import ./sampler { Ending, Settings, Stop, Stopped, got_stuck, phase_at, phase_of, points_made }
+import ./sampler { Ending, Settings, Stop, Stopped, phase_at, phase_of, points_made, says_if_stuck }
 import ./saved { Part }
 import ./tally { Score, impossible }
 

@@ -92,15 +92,25 @@ pub spec fn phase_of(population: Population, settings: Settings) -> Phase {
   if population.live().size < settings.population { :refilling } else { :full }
 }
 
-// These are the two ways to get stuck.
-pub spec fn a_search_was_stuck() -> Bool { slice.find_better returned none }
-pub spec fn a_number_was_shared() -> Bool { Population.shares_a_number returned true }
+// These are the two ways to get stuck. Replaying a run finds a shared number again, but it makes no
+// searches.
+spec fn a_search_was_stuck() -> Bool { slice.find_better returned none }
+spec fn a_number_was_shared() -> Bool { Population.shares_a_number returned true }
 
-pub spec fn got_stuck() -> Bool { a_search_was_stuck() or a_number_was_shared() }
+spec fn got_stuck() -> Bool { a_search_was_stuck() or a_number_was_shared() }
+
+// Says that the reason is `:stuck` just if one of those happened, and that they didn't both.
+pub spec fn says_if_stuck(stop: Stop) -> Bool {
+  (stop == :stuck) == got_stuck() and not (a_search_was_stuck() and a_number_was_shared())
+}
 
 // The phase that a run was in if it stopped for this reason.
 pub spec fn phase_at(stop: Stop) -> Phase {
-  if stop == :out_of_calls or a_search_was_stuck() { :refilling } else { :full }
+  match stop {
+    :converged | :plateau | :flat_start | :no_fit => :full
+    :stuck => if a_number_was_shared() { :full } else { :refilling }
+    :out_of_calls => :refilling
+  }
 }
 
 pub spec fn points_made() -> [Point] { next_point.calls.filter_map(call => call.result else none) }
@@ -147,7 +157,7 @@ fn bears_out_calls(calls: Int, settings: Settings, stop: Stop) -> Bool {
 pub fn explore<E>(settings: Settings, score_at: fn([F64]) -> F64 fails E) -> Stopped
     fails E | BadScore {
   claim if succeeds { is_explored(result.population, result.ending) }
-  claim if succeeds { (result.ending.stop == :stuck) == got_stuck() } except [score_at]
+  claim if succeeds { says_if_stuck(result.ending.stop) } except [score_at]
   claim if succeeds {
     phase_of(result.population, settings) == phase_at(result.ending.stop)
   } except [score_at]
@@ -181,6 +191,14 @@ pub fn explore_further<E>(
   proved require settings.max_calls is not some(most) or earlier.calls <= most
 
   claim if succeeds { is_explored(result.population, result.ending) }
+  claim if succeeds and earlier.stop != :stuck { says_if_stuck(result.ending.stop) } except [
+    score_at,
+  ]
+
+  claim if succeeds {
+    phase_of(result.population, settings) == phase_at(result.ending.stop)
+  } except [score_at]
+
   claim if succeeds { identical(result.ending.settings, settings) }
   claim if succeeds { result.ending.calls == earlier.calls + model_calls() } except [score_at]
   claim succeeds == scores_were_good() except [score_at]
@@ -216,6 +234,11 @@ pub fn replay(take journal: Journal, settings: Settings, stop: Stop, calls: Int)
       and stopped.ending.calls == calls
   }
 
+  claim if result is some(stopped) {
+    phase_of(stopped.population, settings) == phase_at(stop)
+      and (stop == :stuck or not a_number_was_shared())
+  }
+
   if not journal.is_in_cube(settings.dimensions) { return none }
   if not bears_out_calls(calls, settings, stop) { return none }
 
@@ -223,7 +246,8 @@ pub fn replay(take journal: Journal, settings: Settings, stop: Stop, calls: Int)
   for at, score in journal.scores {
     invariant population.was_refilled_to(settings.population)
     invariant population.never_left_a_level_start()
-    invariant reason is not none or population.live().size < settings.population
+    invariant (reason is none) == (population.live().size < settings.population)
+    invariant (reason == :stuck) == a_number_was_shared()
     invariant reason is not some(why) or bears_out(population, settings, why)
 
     threshold = population.threshold
@@ -257,7 +281,7 @@ fn advance<E>(
 
   claim if succeeds { population.never_left_a_level_start() }
   claim if succeeds { bears_out(population, settings, result) }
-  claim if succeeds { (result == :stuck) == got_stuck() } except [score_at]
+  claim if succeeds { says_if_stuck(result) } except [score_at]
   claim if succeeds { phase_of(population, settings) == phase_at(result) } except [score_at]
 
   claim if succeeds {

@@ -48,15 +48,10 @@ pub fn carry_on<P: Owned, E>(
     rules.shrinks_only_at_the_end(result, was.settings.population)
   }
 
-  // A stuck run's draws don't show whether its population was full.
   claim if succeeds {
-    (scores, ending) = (scores_of(result.draws), result.endings[0])
-    rules.estimates_what_remains(
-      scores,
-      ending,
-      if ending.stop == :out_of_calls { :refilling } else { :full },
-    ) or (ending.stop == :stuck and rules.estimates_what_remains(scores, ending, :refilling))
-  }
+    ending = result.endings[0]
+    rules.estimates_what_remains(scores_of(result.draws), ending, phase_at(ending.stop))
+  } except [prior, score]
 
   claim if succeeds {
     rules.shows_its_reason(scores_of(result.draws), result.endings[0])
@@ -65,6 +60,11 @@ pub fn carry_on<P: Owned, E>(
   claim if succeeds {
     (result.endings[0].stop == :flat_start) == rules.started_flat(result.draws, was.settings)
   }
+
+  claim if succeeds and was.stop != :stuck { says_if_stuck(result.endings[0].stop) } except [
+    prior,
+    score,
+  ]
 
   // Calls count from the run's very beginning, and even if it fails they've kept to `max_calls`.
   claim if succeeds { result.endings[0].calls == was.calls + model_calls() } except [prior, score]

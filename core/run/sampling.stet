@@ -32,7 +32,7 @@ pub fn sample<P: Owned, E>(
     (result.endings[0].stop == :flat_start) == rules.started_flat(result.draws, settings)
   }
 
-  claim if succeeds { (result.endings[0].stop == :stuck) == got_stuck() } except [prior, score]
+  claim if succeeds { says_if_stuck(result.endings[0].stop) } except [prior, score]
 
   // `calls` is a true count, and even a run that fails has kept to `max_calls`.
   claim if succeeds { result.endings[0].calls == model_calls() } except [prior, score]
