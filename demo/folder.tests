@@ -2,7 +2,7 @@ import nested { Settings }
 import sim
 import system { FakeDisk, FakeLog, FakeStdout }
 import tasks
-import ../tests/pieces { Drawn, Model }
+import ../tests/models { Drawn, Model }
 
 const readme: Str = embed "../README.md"
 const program: Str = embed "folder.stet"

@@ -1,5 +1,6 @@
 import nested { BadScore, CarryOnError, Settings, Stop }
-import ./pieces { Drawn, Model, evidence, expect_same, numbers }
+import ./checks { evidence, expect_same }
+import ./models { Drawn, Model, numbers }
 
 const five = Settings { dimensions: 5, seed: 1 }
 

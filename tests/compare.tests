@@ -1,6 +1,6 @@
 import nested { Run, Settings, Stop, Unfinished }
-import ./models { bell, on_unit_line, small }
-import ./pieces { Model, evidence }
+import ./checks { evidence }
+import ./models { Model, bell, on_unit_line, small }
 
 // Its log evidence is 0, with no error.
 fn flat() -> Run<F64> { nested.sample(small(0, seed: -1), _ => 0.5, _ => 0.0) }

@@ -1,6 +1,6 @@
 import nested { Score, Settings }
-import ./models { bell, boxed, expect_evidence, log_normal, on_unit_line, small }
-import ./pieces { Drawn, Model, evidence }
+import ./checks { evidence, expect_evidence }
+import ./models { Drawn, Model, bell, boxed, log_normal, on_unit_line, small }
 
 data Pair { x: F64, y: F64 }
 

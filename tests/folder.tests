@@ -1,6 +1,7 @@
 // A merge of a folder of saves uses each seed's latest.
 import nested { Settings }
-import ./pieces { Drawn, Model, evidence, expect_same, numbers, reloaded }
+import ./checks { evidence, expect_same, reloaded }
+import ./models { Drawn, Model, numbers }
 
 const five = Settings { dimensions: 5, seed: 1 }
 

@@ -3,8 +3,8 @@ import nested { Score, Settings, Stop }
 import ../core/envelope
 import ../core/journal { Journal }
 import ../core/saved { Part }
-import ./models { expect_rules }
-import ./pieces { Drawn, Model, numbers, reloaded }
+import ./checks { expect_rules, reloaded }
+import ./models { Drawn, Model, numbers }
 
 // Returns true if the text was accepted.
 fn try_text(text: Str) -> Bool {

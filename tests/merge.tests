@@ -1,5 +1,6 @@
 import nested { MergeError, Run, Score, Settings }
-import ./models { bell, expect_evidence, expect_rules, on_unit_line, small }
+import ./checks { expect_evidence, expect_rules }
+import ./models { bell, on_unit_line, small }
 
 fn bell_run(seed: Int) -> Run<F64> { on_unit_line(small(1, seed), bell) }
 

@@ -1,4 +1,4 @@
-// Models whose evidence is known, and the rules that any run has to keep.
+// The models and settings that more than one file of tests uses.
 import math { tau }
 import nested { Run, Settings, Stop }
 
@@ -8,6 +8,56 @@ pub fn small(dimensions: Size, seed: Int = 1) -> Settings {
 
 pub fn log_normal(x: F64, mean: F64, deviation: F64) -> F64 {
   -0.5 * ((x - mean) / deviation).powi(2) - (deviation * tau.sqrt()).ln()
+}
+
+pub type Drawn = Run<List<F64>>
+
+// These have any number of dimensions, and their parameters are the uniform numbers.
+pub type Model = bell | spike | stairs | mesa | zeros | pole | flat | nowhere
+
+pub fn Model.score(self, at: [F64]) -> F64 {
+  match self {
+    :bell => at.sum(x => log_normal(x, 0.5, 0.03))
+    :spike => {
+      wide = at.sum(x => log_normal(x, 0.5, 0.1))
+      narrow = at.sum(x => log_normal(x, 0.5, 0.01))
+      (wide.exp() + 100.0 * narrow.exp()).ln()
+    }
+    :stairs => at.sum(x => 3.0 * (6.0 * x).floor())
+    // It has impossible ground, ties on its slopes and a smooth top.
+    :mesa =>
+      at.sum(x => if x < 0.2 { nested.impossible } else { (4.0 * x).floor() + max(x - 0.8, 0.0) })
+    // 0 and -0 tie, but aren't the same bits.
+    :zeros => if at.any(x => x > 0.8) {
+      at.sum()
+    } else if at.any(x => x < 0.4) {
+      -0.0
+    } else {
+      0.0
+    }
+    // Its average is infinite, so a run ends up stuck.
+    :pole => at.sum(x => -2.0 * (1.0 - x).ln())
+    :flat => -2.0
+    :nowhere => nested.impossible
+  }
+}
+
+pub fn numbers(uniforms: [F64]) -> List<F64> { copy uniforms }
+
+pub fn Model.run(self, settings: Settings) -> Drawn {
+  nested.sample(settings, numbers, at => @score(at))
+}
+
+// Carries a run on, and checks that the model was scored just as often as its `calls` went up.
+pub fn Model.carry_on(self, run: Drawn, tolerance: F64 = 0.01, max_calls: Size? = none) -> Drawn {
+  var scored = 0
+  further = nested.carry_on(run, numbers, at => {
+    scored += 1
+    @score(at)
+  }, tolerance, max_calls)
+
+  expect scored == further.endings[0].calls - run.endings[0].calls
+  further
 }
 
 // Samples a model with one parameter, which is uniform from 0 to 1.
@@ -49,21 +99,4 @@ pub fn stopped_by(stop: Stop, seed: Int = 1) -> Run<F64> {
 
   expect run.endings[0].stop == stop
   run
-}
-
-pub fn expect_evidence<P: Owned>(run: Run<P>, log_evidence: F64) {
-  expect run.log_evidence.is_near(log_evidence, 3.0 * run.error)
-  expect_rules(run)
-}
-
-pub fn expect_rules<P: Owned>(run: Run<P>) {
-  scores = run.draws.map(draw => F64(draw.score))
-  expect scores.is_sorted()
-  expect run.draws.all(draw => draw.threshold is not some(bar) or draw.score > bar)
-  expect run.layers.flat_map(layer => List.filled(layer.count, F64(layer.score))) == scores
-  expect run.draws.all(draw => 0.0 <= draw.weight <= 1.0)
-  expect run.error >= 0.0
-
-  total = if run.log_evidence == nested.impossible { 0.0 } else { 1.0 }
-  expect run.draws.sum(draw => draw.weight).is_near(total, 1e-9)
 }

@@ -1,6 +1,7 @@
 // Watches a run from outside, and works out all that it reports again, with a plain list and with
 // no logarithms. The claims share the tally's arithmetic with the code, and this shares nothing.
-import nested { Draw, Layer, Run, Settings, Stop }
+import nested { Draw, Run, Settings, Stop }
+import ./checks { evidence }
 
 type Model = hill | island | terraces | needle | pole | flat | nowhere
 

@@ -1,6 +1,7 @@
 // However a run is stopped, saved, read back and carried on, it's the run that one go would make.
 import nested { Settings }
-import ./pieces { Model, evidence, expect_same, numbers, reloaded }
+import ./checks { evidence, expect_same, reloaded }
+import ./models { Model, numbers }
 
 test "a run ends the same if it's saved at every 100,000 calls" {
   settings = Settings { dimensions: 5, seed: 1 }

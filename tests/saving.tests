@@ -1,6 +1,6 @@
-import nested { LoadError, Settings, Stop }
-import ./models { stopped_by }
-import ./pieces { Drawn, Model, evidence, expect_same, numbers, reloaded }
+import nested { Settings, Stop }
+import ./checks { evidence, expect_same, reloaded }
+import ./models { Model, numbers, stopped_by }
 
 test "a run reads back the same, whatever its reason for stopping" {
   run = stopped_by(each(Stop.all))

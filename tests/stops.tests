@@ -1,5 +1,6 @@
 import nested { BadScore, Settings }
-import ./models { bell, expect_evidence, expect_rules, on_unit_line, small }
+import ./checks { expect_evidence, expect_rules }
+import ./models { bell, on_unit_line, small }
 
 test "a run converges as soon as the remaining evidence is below its tolerance" {
   tolerance = each(1.0, 0.01, 1e-4)

@@ -1,7 +1,7 @@
 // Peaks that are too narrow, or too far out in a tail, for the uniform numbers to reach.
 import nested { Settings, Unfinished }
-import ./models { expect_rules, fixed, log_normal }
-import ./pieces { Drawn, Model, evidence, expect_same, numbers, reloaded }
+import ./checks { evidence, expect_rules, expect_same, reloaded }
+import ./models { Drawn, Model, fixed, log_normal, numbers }
 
 // A tail has an exponential prior, and data with this mean. A needle has this deviation.
 type Peak = tail(F64) | mirrored_tail(F64) | needle(F64)
