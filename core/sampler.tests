@@ -10,7 +10,7 @@ test "the defaults are those that the README gives" {
 }
 
 // It has a floor of impossible points, ties on its slopes and a smooth top.
-fn mesa(at: [F64]) -> F64 {
+fn ziggurat(at: [F64]) -> F64 {
   distance = (at[0] - 0.4).hypot(at[1] - 0.6)
   if distance > 0.5 { return impossible }
   if distance > 0.2 { -(20.0 * distance).floor() } else { -10.0 * distance }
@@ -25,7 +25,7 @@ test "a journal gives back the population, with its live points in the same orde
 ) {
   max_calls = spare.map(calls => Size(2 + extra + calls))
   settings = Settings { dimensions: 2, seed, population: 2 + extra, sweeps: 1, max_calls }
-  made = explore(settings, mesa)
+  made = explore(settings, ziggurat)
   again = replay(made.journal, settings, made.ending.stop, made.ending.calls) else panic("refused")
   expect again.ending == made.ending
   expect again.population.retired == made.population.retired

@@ -7,15 +7,15 @@ import parallel
 const seeds = 100
 const population = 100
 
-table Model  | dimensions: Size {
-  bell       | 10
-  ridge      | 6
-  banana     | 2
-  twin_peaks | 3
-  shells     | 2
-  corner     | 4
-  terraces   | 3
-  island     | 3
+table Benchmark | dimensions: Size {
+  broad_bell    | 10
+  ridge         | 6
+  banana        | 2
+  twin_peaks    | 3
+  shells        | 2
+  corner        | 4
+  terraces      | 3
+  island        | 3
 }
 
 fn log_normal(x: F64, mean: F64, deviation: F64) -> F64 {
@@ -27,9 +27,9 @@ fn log_bell(x: [F64], mean: F64, deviation: F64) -> F64 {
 }
 
 // Each prior is uniform on the unit cube.
-fn Model.score(self, x: [F64]) -> F64 {
+fn Benchmark.score(self, x: [F64]) -> F64 {
   match self {
-    :bell => log_bell(x, 0.5, 0.05)
+    :broad_bell => log_bell(x, 0.5, 0.05)
     :ridge => {
       var total = log_normal(x[0], 0.5, 0.08)
       for i in 1..x.size { total += log_normal(x[i], x[i - 1], 0.002) }
@@ -53,9 +53,9 @@ fn distance_out(x: [F64]) -> F64 {
   2.0 * (x.map(number => (number - 0.5).abs()).max() else panic("x has no dimensions"))
 }
 
-fn Model.log_evidence(self) -> F64 {
+fn Benchmark.log_evidence(self) -> F64 {
   match self {
-    :bell | :ridge | :banana | :twin_peaks | :island => 0.0
+    :broad_bell | :ridge | :banana | :twin_peaks | :island => 0.0
     :shells => (4.0 * pi * 0.15).ln()
     :corner => -4.0 * 50.0.ln()
     :terraces => {
@@ -69,20 +69,20 @@ fn Model.log_evidence(self) -> F64 {
   }
 }
 
-fn is_calibrated(model: Model) -> Bool {
+fn is_calibrated(benchmark: Benchmark) -> Bool {
   runs = parallel.filled_by(seeds, seed => {
-    settings = Settings { dimensions: model.dimensions, seed, population }
-    nested.sample(settings, uniforms => copy uniforms, x => model.score(x))
+    settings = Settings { dimensions: benchmark.dimensions, seed, population }
+    nested.sample(settings, uniforms => copy uniforms, x => benchmark.score(x))
   })
 
   // These are in units of each run's stated error, so they should have a mean of 0 and a size of 1.
-  misses = runs.map(run => (run.log_evidence - model.log_evidence()) / run.error)
+  misses = runs.map(run => (run.log_evidence - benchmark.log_evidence()) / run.error)
   bias = misses.sum() / F64(seeds)
   scatter = (misses.sum(miss => miss * miss) / F64(seeds)).sqrt()
   merged = nested.merge(runs)
-  merged_miss = (merged.log_evidence - model.log_evidence()) / merged.error
+  merged_miss = (merged.log_evidence - benchmark.log_evidence()) / merged.error
   figures = [bias, scatter, merged_miss].map(figure => figure.to_fixed(2).pad_start(9))
-  Console.print("{model.name.pad_end(10)}{figures.join("")}")
+  Console.print("{benchmark.name.pad_end(10)}{figures.join("")}")
 
   // Each limit is about three standard deviations of what it tests.
   bias.abs() < 3.0 / F64(seeds).sqrt()
@@ -92,6 +92,6 @@ fn is_calibrated(model: Model) -> Bool {
 
 fn main() -> u8 {
   Console.print("model          bias  scatter   merged")
-  failures = Model.all.count(model => not is_calibrated(model))
+  failures = Benchmark.all.count(benchmark => not is_calibrated(benchmark))
   if failures == 0 { 0 } else { 1 }
 }

@@ -97,15 +97,15 @@ expect "{CarryOnError.looser_tolerance(0.01)}"
 expect "{CarryOnError.too_few_calls(500)}"
   == "max_calls is below the 500 calls that the run has already made"
 
-const short = Settings { dimensions: 2, seed: 7, population: 10, max_calls: 300 }
+const cut_at_300 = Settings { dimensions: 2, seed: 7, population: 10, max_calls: 300 }
 
 test "a merge of one run is carried on as that run" {
-  run = Model.bell.run(short)
+  run = Model.bell.run(cut_at_300)
   expect_same(Model.bell.carry_on(nested.merge([run])), Model.bell.carry_on(run))
 }
 
 test "a run that's carried on takes the place of its earlier self in a merge" {
-  run = Model.bell.run(short)
+  run = Model.bell.run(cut_at_300)
   further = Model.bell.carry_on(run)
   expect_same(nested.merge([run, further]), further)
 }
@@ -115,17 +115,21 @@ type Diverged {}
 fn diverge(_at: List<F64>) -> F64 { fail Diverged {} }
 
 test "a run is still good after the model fails while it's carried on" {
-  run = Model.bell.run(short)
+  run = Model.bell.run(cut_at_300)
   expect nested.carry_on(run, numbers, diverge, 0.01) fails Diverged {}
   expect nested.carry_on(run, numbers, _ => F64.nan(), 0.01) fails BadScore { .. }
-  expect_same(Model.bell.carry_on(run), Model.bell.run(Settings { ..short, max_calls: none }))
+  expect_same(Model.bell.carry_on(run), Model.bell.run(Settings { ..cut_at_300, max_calls: none }))
 }
 
 test "a run in pieces scores the very points that it would in one go, in the same order" {
   var whole = List<List<F64>>(), pieces = List<List<F64>>()
-  _ = nested.sample(Settings { ..short, max_calls: 1000 }, numbers, at => noted(at, edit whole))
+  _ = nested.sample(
+    Settings { ..cut_at_300, max_calls: 1000 },
+    numbers,
+    at => noted(at, edit whole),
+  )
 
-  var run = nested.sample(short, numbers, at => noted(at, edit pieces))
+  var run = nested.sample(cut_at_300, numbers, at => noted(at, edit pieces))
   for max_calls in 307..=1000 by 7 {
     run = nested.carry_on(run, numbers, at => noted(at, edit pieces), 0.01, max_calls)
   }

@@ -1,44 +1,44 @@
 import nested { Run, Settings, Stop, Unfinished }
 import ./checks { evidence }
-import ./models { Model, bell, on_unit_line, small }
+import ./models { Model, hump, on_unit_line, small }
 
 // Its log evidence is 0, with no error.
-fn flat() -> Run<F64> { nested.sample(small(0, seed: -1), _ => 0.5, _ => 0.0) }
+fn baseline() -> Run<F64> { nested.sample(small(0, seed: -1), _ => 0.5, _ => 0.0) }
 
 // It's above 0 on a 5,000th of the line, and its log evidence is 86.9.
-fn spike(x: F64) -> F64 { 100.0 - 1e6 * (x - 0.7).abs() }
+fn spire(x: F64) -> F64 { 100.0 - 1e6 * (x - 0.7).abs() }
 
-// What a run sees if it misses the spike. None of them gets above 3.
-type Ground = floor | terraces | hill
+// What a run sees if it misses the spire. None of them gets above 3.
+type Ground = floor | ledges | hump
 
 fn Ground.score(self, x: F64) -> F64 {
   match self {
     :floor => 0.0
-    :terraces => -(4.0 * x).floor()
-    :hill => bell(x)
+    :ledges => -(4.0 * x).floor()
+    :hump => hump(x)
   }
 }
 
-test "a run that missed a spike doesn't vouch for one that was cut short on its way up" {
-  (ground, stop) = each((Ground.floor, Stop.flat_start), (:terraces, :plateau), (:hill, :converged))
+test "a run that missed a spire doesn't vouch for one that was cut short on its way up" {
+  (ground, stop) = each((Ground.floor, Stop.flat_start), (:ledges, :plateau), (:hump, :converged))
   few = Settings { dimensions: 1, seed: 1, population: 10, sweeps: 1 }
   many = Settings { dimensions: 1, seed: 2, population: 10_000, max_calls: 10_000 }
   runs =
-    [few, many].map(settings => { on_unit_line(settings, x => max(spike(x), ground.score(x))) })
+    [few, many].map(settings => { on_unit_line(settings, x => max(spire(x), ground.score(x))) })
 
   expect runs[0].endings[0].stop == stop
   merged = nested.merge(runs)
   expect 10.0 < merged.log_evidence < 86.9 - 10.0 * merged.error
-  expect nested.compare(merged, flat()) fails Unfinished { stop: :out_of_calls }
-  expect nested.compare(flat(), merged) fails Unfinished { stop: :out_of_calls }
+  expect nested.compare(merged, baseline()) fails Unfinished { stop: :out_of_calls }
+  expect nested.compare(baseline(), merged) fails Unfinished { stop: :out_of_calls }
 }
 
-// A scout has no limit on calls, but seldom finds the spike. A crowd mostly finds it, but has few
+// A scout has no limit on calls, but seldom finds the spire. A crowd mostly finds it, but has few
 // calls to climb.
 type Party = scout | crowd(u8)
 type Parties = List<Party> where 1 <= it.size <= 4
 
-test "whatever is merged, a comparison never leaves out a spike that a run has found" (
+test "whatever is merged, a comparison never leaves out a spire that a run has found" (
   ground: Ground,
   parties: Parties,
   first_seed: u32,
@@ -50,10 +50,10 @@ test "whatever is merged, a comparison never leaves out a spike that a run has f
       :crowd(spare) => Settings { dimensions: 1, seed, population: 5000, max_calls: 5000 + spare }
     }
 
-    on_unit_line(settings, x => max(spike(x), ground.score(x)))
+    on_unit_line(settings, x => max(spire(x), ground.score(x)))
   }))
 
-  other = flat()
+  other = baseline()
   comparison = nested.compare(merged, other) catch e {
     // A refusal gives the reason of a run that didn't finish.
     expect e.stop is :flat_start | :no_fit | :stuck | :out_of_calls
@@ -64,22 +64,22 @@ test "whatever is merged, a comparison never leaves out a spike that a run has f
   expect merged.draws.all(draw => draw.score < 20.0) or comparison.log_bayes_factor > 80.0
 }
 
-fn hill_run(settings: Settings) -> Run<F64> {
-  nested.sample(settings, uniforms => uniforms.sum(bell), score => score)
+fn run_on_humps(settings: Settings) -> Run<F64> {
+  nested.sample(settings, uniforms => uniforms.sum(hump), score => score)
 }
 
-test "a run that got a little higher on the same hill before it was cut short isn't refused" {
+test "a run that got a little higher on the same hump before it was cut short isn't refused" {
   dimensions = each(1, 4)
   settings = Settings { ..small(dimensions), population: 50 }
-  finished = hill_run(settings)
+  finished = run_on_humps(settings)
   max_calls = Size(finished.endings[0].calls)
   higher = List
-    .filled_by(20, at => hill_run(Settings { ..settings, seed: 2 + at, max_calls }))
+    .filled_by(20, at => run_on_humps(Settings { ..settings, seed: 2 + at, max_calls }))
     .filter(run => not run.is_converged() and run.endings[0].best > finished.endings[0].best)
 
   expect not higher.is_empty()
   for run in higher {
-    expect nested.compare(nested.merge([finished, run]), flat()) succeeds
+    expect nested.compare(nested.merge([finished, run]), baseline()) succeeds
   }
 }
 
@@ -94,5 +94,5 @@ test "a run that was cut short just after it reached a hidden peak passes for lu
 
   merged = nested.merge([finished, cut_short])
   expect evidence(merged) == "-0.01 ± 0.09"
-  expect nested.compare(merged, flat()).log_bayes_factor == merged.log_evidence
+  expect nested.compare(merged, baseline()).log_bayes_factor == merged.log_evidence
 }

@@ -1,6 +1,6 @@
 import nested { Score, Settings }
 import ./checks { evidence, expect_evidence }
-import ./models { Drawn, Model, bell, boxed, log_normal, on_unit_line, small }
+import ./models { Drawn, Model, boxed, hump, log_normal, on_unit_line, small }
 
 data Pair { x: F64, y: F64 }
 
@@ -20,7 +20,7 @@ test "a bell in a square has the evidence and the posterior that it should" {
 }
 
 test "each draw has the score of its own parameters" {
-  expect on_unit_line(small(1), bell).draws.all(draw => draw.score == bell(draw.parameters))
+  expect on_unit_line(small(1), hump).draws.all(draw => draw.score == hump(draw.parameters))
 }
 
 test "a very low score isn't taken for an impossible one" {
@@ -49,9 +49,9 @@ test "a draw has the very score that the model gave, at every size that an F64 h
 }
 
 test "a seed repeats its run, and another seed doesn't" {
-  run = on_unit_line(small(1, seed: 1), bell)
-  expect run.draws == on_unit_line(small(1, seed: 1), bell).draws
-  expect run.draws != on_unit_line(small(1, seed: 2), bell).draws
+  run = on_unit_line(small(1, seed: 1), hump)
+  expect run.draws == on_unit_line(small(1, seed: 1), hump).draws
+  expect run.draws != on_unit_line(small(1, seed: 2), hump).draws
 }
 
 // A merge trusts that runs with different seeds are independent.
@@ -79,7 +79,7 @@ test "each sweep lengthens the walks" {
 
 test "a floor that covers most of the prior retires as one layer" {
   floor = each(nested.impossible, -1e300)
-  run = on_unit_line(small(1), x => if 0.3 < x < 0.5 { bell(x) } else { floor })
+  run = on_unit_line(small(1), x => if 0.3 < x < 0.5 { hump(x) } else { floor })
   expect run.layers[0].count > 60 and run.layers[1].population == 100
   expect run.is_converged()
   expect_evidence(run, 0.0)

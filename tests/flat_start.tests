@@ -1,6 +1,6 @@
 // Runs whose first points all tie, which can't tell a flat model from a floor around a small peak.
 import nested { Run, Score, Settings, Stop, Unfinished }
-import ./models { boxed, fixed, on_unit_line }
+import ./models { Drawn, Model, boxed, fixed, on_unit_line }
 
 fn expect_compared<P: Owned>(run: Run<P>) {
   expect nested.compare(run, fixed()).log_bayes_factor == run.log_evidence + 2.0
@@ -55,16 +55,16 @@ test "first points that are all impossible aren't a flat start" {
   expect run.endings[0].stop == :no_fit
 }
 
-fn stairs(seed: Int, population: Size = 500) -> Run<F64> {
-  on_unit_line(Settings { dimensions: 1, seed, population }, x => 3.0 * (6.0 * x).floor())
+fn stairs_run(seed: Int, population: Size = 500) -> Drawn {
+  Model.stairs.run(Settings { dimensions: 1, seed, population })
 }
 
-fn outline(run: Run<F64>) -> (Stop, List<F64>) {
+fn stop_and_scores(run: Drawn) -> (Stop, List<F64>) {
   (run.endings[0].stop, run.draws.map(draw => F64(draw.score)))
 }
 
 test "a tie that comes after some points have retired is a plateau" {
-  run = stairs(seed: 1)
+  run = stairs_run(seed: 1)
   expect run.endings[0].stop == :plateau and "{run}".starts_with("log evidence 13.18 ± 0.07,")
   expect_compared(run)
 }
@@ -81,12 +81,12 @@ test "it's a plateau even if only impossible points have retired" {
 }
 
 test "a plateau vouches for a flat start, unless that got higher" {
-  flat = stairs(seed: 18, population: 2)
-  lower = stairs(seed: 32, population: 2)
-  as_high = stairs(seed: 17, population: 2)
-  expect outline(flat) == (:flat_start, [12.0, 12.0])
-  expect outline(lower) == (:plateau, [6.0, 9.0, 9.0])
-  expect outline(as_high) == (:plateau, [9.0, 12.0, 12.0])
+  flat = stairs_run(seed: 18, population: 2)
+  lower = stairs_run(seed: 32, population: 2)
+  as_high = stairs_run(seed: 17, population: 2)
+  expect stop_and_scores(flat) == (:flat_start, [12.0, 12.0])
+  expect stop_and_scores(lower) == (:plateau, [6.0, 9.0, 9.0])
+  expect stop_and_scores(as_high) == (:plateau, [9.0, 12.0, 12.0])
   for runs in [[flat, lower], [lower, flat]] { expect_refused(nested.merge(runs)) }
   for runs in [[flat, as_high], [as_high, flat]] { expect_compared(nested.merge(runs)) }
 }

@@ -97,10 +97,10 @@ test "a seed that's inside a larger merge, and different dimensions, are still r
   }
 }
 
-const short = Settings { dimensions: 2, seed: 7, population: 10 }
+const ten_points = Settings { dimensions: 2, seed: 7, population: 10 }
 
 test "between saves with equal calls and tolerances, the first is used" {
-  free = Model.bell.run(short)
+  free = Model.bell.run(ten_points)
   limited = Model.bell.carry_on(free, max_calls: 1_000_000)
   expect free.endings[0].calls == limited.endings[0].calls and free != limited
   expect_same(nested.merge([free, limited]), free)
@@ -108,20 +108,20 @@ test "between saves with equal calls and tolerances, the first is used" {
 }
 
 test "a run that has the latest one's seed but draws of its own is refused, and not lost" {
-  run = Model.bell.run(short)
+  run = Model.bell.run(ten_points)
   other = each(
-    Model.bell.run(Settings { ..short, population: 11 }),
-    Model.bell.run(Settings { ..short, sweeps: 1 }),
+    Model.bell.run(Settings { ..ten_points, population: 11 }),
+    Model.bell.run(Settings { ..ten_points, sweeps: 1 }),
     // These are the same first points, with other scores.
-    Model.flat.run(short),
+    Model.flat.run(ten_points),
   )
 
   for runs in [[run, other], [other, run]] { expect nested.merge(runs) fails :same_seed(7) }
 }
 
 test "a run with other settings is passed over if the latest has all its points" {
-  run = Model.bell.run(short)
-  first_points = Model.bell.run(Settings { ..short, population: 4, sweeps: 1, max_calls: 4 })
+  run = Model.bell.run(ten_points)
+  first_points = Model.bell.run(Settings { ..ten_points, population: 4, sweeps: 1, max_calls: 4 })
   expect_same(nested.merge([first_points, run]), run)
 
   // Both searches land on one number from the generator, but the trio has made a point before it.
@@ -136,10 +136,10 @@ test "a run with other settings is passed over if the latest has all its points"
 type Few = Int where 0 <= it <= 2
 
 // With few choices, saves often tie in calls and in tolerance. No `more_calls` means no limit.
-data Save { seed: Few, more_calls: Few?, tightening: Few, is_read_back: Bool, is_merged: Bool }
-type Folder = List<Save> where 1 <= it.size <= 8
+data SavePlan { seed: Few, more_calls: Few?, tightening: Few, is_read_back: Bool, is_merged: Bool }
+type Folder = List<SavePlan> where 1 <= it.size <= 8
 
-fn Save.make(self, model: Model, dimensions: Size) -> Drawn {
+fn SavePlan.make(self, model: Model, dimensions: Size) -> Drawn {
   var run = model.run(Settings {
     dimensions,
     seed: @seed,
@@ -300,7 +300,7 @@ test "saves that are read one by one are merged or refused as a list is, whateve
 type Unreadable { source: Int }
 
 test "sources are read once each and in order, until one fails" {
-  run = Model.bell.run(short)
+  run = Model.bell.run(ten_points)
   var seen = List<Int>()
   expect nested.merge_each([7, 8, 9, 10], source => {
     seen.push(source)

@@ -32,10 +32,10 @@ fn part_of(model: Model, settings: Settings) -> Part {
   saved.read(nested.save(model.run(settings)))[0]
 }
 
-const short = Settings { dimensions: 2, seed: 1, population: 4, sweeps: 1, max_calls: 60 }
+const four_points = Settings { dimensions: 2, seed: 1, population: 4, sweeps: 1, max_calls: 60 }
 
 test "any one byte can be changed under the checksum" {
-  contents = envelope.unwrap(nested.save(Model.mesa.run(short)))
+  contents = envelope.unwrap(nested.save(Model.mesa.run(four_points)))
   var accepted = 0
   for at, was in contents {
     for byte in [0, 0x7f, 0xf0, 0xff, was ^ 1, was ^ 0x80] {
@@ -96,10 +96,10 @@ test "a run can be edited in any way, and given any reason for stopping" (
   seed: Int,
   edits: Edits,
 ) {
-  var forged = part_of(model, Settings { ..short, dimensions, seed })
+  var forged = part_of(model, Settings { ..four_points, dimensions, seed })
   for change in edits { forged.apply(change) }
 
-  other = part_of(:bell, Settings { ..short, dimensions, seed: 2 })
+  other = part_of(:bell, Settings { ..four_points, dimensions, seed: 2 })
   for stop in Stop.all {
     _ = try_text(saved.write([Part { ..forged, stop }]))
     _ = try_text(saved.write([other, Part { ..forged, stop }]))
@@ -107,15 +107,15 @@ test "a run can be edited in any way, and given any reason for stopping" (
 }
 
 test "parts that couldn't be merged are refused" {
-  one = part_of(:bell, short)
-  line = part_of(:bell, Settings { ..short, dimensions: 1, seed: 2 })
+  one = part_of(:bell, four_points)
+  line = part_of(:bell, Settings { ..four_points, dimensions: 1, seed: 2 })
   expect nested.load(saved.write([]), numbers) fails :inconsistent
   expect nested.load(saved.write([one, one]), numbers) fails :inconsistent
   expect nested.load(saved.write([one, line]), numbers) fails :inconsistent
 }
 
 test "a score that isn't a number is refused" {
-  contents = envelope.unwrap(nested.save(Model.flat.run(short)))
+  contents = envelope.unwrap(nested.save(Model.flat.run(four_points)))
   at = contents.find_bytes((-2.0).bits().le_bytes()) else panic("the scores are saved")
   bad = each(F64.nan(), F64.infinity()).bits().le_bytes()
   changed = concat([contents[..at], bad, contents[at + 8..]])
@@ -123,7 +123,7 @@ test "a score that isn't a number is refused" {
 }
 
 test "a count of calls can't be made to overflow" {
-  whole = part_of(:bell, Settings { ..short, max_calls: none })
+  whole = part_of(:bell, Settings { ..four_points, max_calls: none })
   expect nested.load(
     saved.write([Part { ..whole, calls: Int.max_value() }]),
     numbers,

@@ -1,11 +1,11 @@
 import nested { MergeError, Run, Score, Settings }
 import ./checks { expect_evidence, expect_rules }
-import ./models { bell, on_unit_line, small }
+import ./models { hump, on_unit_line, small }
 
-fn bell_run(seed: Int) -> Run<F64> { on_unit_line(small(1, seed), bell) }
+fn hump_run(seed: Int) -> Run<F64> { on_unit_line(small(1, seed), hump) }
 
 test "four runs merge into one with four times the population and half the error" {
-  runs = List.filled_by(4, bell_run)
+  runs = List.filled_by(4, hump_run)
   merged = nested.merge(runs)
   expect merged.is_converged() and merged.layers[0].population == 400
   expect (merged.error / runs[0].error).is_near(0.5, 0.05)
@@ -16,15 +16,15 @@ test "four runs merge into one with four times the population and half the error
 }
 
 test "merging one run changes nothing" {
-  run = bell_run(1)
+  run = hump_run(1)
   merged = nested.merge([run])
   expect merged.draws == run.draws and merged.layers == run.layers
   expect merged.log_evidence == run.log_evidence and merged.error == run.error
 }
 
 test "a run that stopped early helps as far as it got, and its reason is kept" {
-  early = on_unit_line(Settings { dimensions: 1, seed: 2, population: 30, max_calls: 500 }, bell)
-  merged = nested.merge([bell_run(1), early])
+  early = on_unit_line(Settings { dimensions: 1, seed: 2, population: 30, max_calls: 500 }, hump)
+  merged = nested.merge([hump_run(1), early])
   expect merged.layers[0].population == 130
   expect merged.layers[merged.layers.size - 100].population == 100
   expect merged.endings.map(ending => ending.stop) == [:converged, :out_of_calls]
@@ -45,11 +45,11 @@ test "runs that found no fit still count against the evidence" {
 }
 
 test "no run is counted twice, and runs that aren't of one model are refused" {
-  (one, two) = (bell_run(1), bell_run(2))
+  (one, two) = (hump_run(1), hump_run(2))
   expect nested.merge(List<Run<F64>>()) fails :no_runs
   expect nested.merge([one, two, one]) == nested.merge([one, two])
   expect nested.merge([nested.merge([one, two]), two]) fails :same_seed(2)
-  expect nested.merge([one, on_unit_line(small(2, seed: 3), bell)]) fails :different_dimensions
+  expect nested.merge([one, on_unit_line(small(2, seed: 3), hump)]) fails :different_dimensions
 }
 
 expect "{MergeError.no_runs}" == "there are no runs to merge"

@@ -66,7 +66,7 @@ pub fn on_unit_line(settings: Settings, score: fn(F64) -> F64) -> Run<F64> {
 }
 
 // Its evidence is 1.
-pub fn bell(x: F64) -> F64 { log_normal(x, 0.4, 0.02) }
+pub fn hump(x: F64) -> F64 { log_normal(x, 0.4, 0.02) }
 
 // Its evidence is 1. The score is -1e30 outside a box that fills a 625th of the prior.
 pub fn boxed(seed: Int) -> Run<List<F64>> {
@@ -89,12 +89,12 @@ pub fn fixed() -> Run<F64> {
 pub fn stopped_by(stop: Stop, seed: Int = 1) -> Run<F64> {
   settings = Settings { dimensions: 1, seed, population: 20, sweeps: 3 }
   run = match stop {
-    :converged => on_unit_line(settings, bell)
+    :converged => on_unit_line(settings, hump)
     :plateau => on_unit_line(settings, x => min((8.0 * x).floor(), 5.0))
     :flat_start => on_unit_line(settings, _ => 1.0)
     :no_fit => on_unit_line(settings, _ => nested.impossible)
     :stuck => on_unit_line(settings, x => -2.0 * (1.0 - x).ln())
-    :out_of_calls => on_unit_line(Settings { ..settings, max_calls: 300 }, bell)
+    :out_of_calls => on_unit_line(Settings { ..settings, max_calls: 300 }, hump)
   }
 
   expect run.endings[0].stop == stop

@@ -3,36 +3,36 @@
 import nested { Draw, Run, Settings, Stop }
 import ./checks { evidence }
 
-type Model = hill | island | terraces | needle | pole | flat | nowhere
+type Terrain = cone | cut_cone | rings | pinpoint | tilted_pole | level | nowhere
 
-// The needle is at the first point that the run tries.
-fn Model.score(self, at: [F64], first: [F64]) -> F64 {
+// The pinpoint is at the first point that the run tries.
+fn Terrain.score(self, at: [F64], first: [F64]) -> F64 {
   distance = (at[0] - 0.4).hypot(at[1] - 0.6)
   match self {
-    :hill => -10.0 * distance
-    :island => if distance < 0.3 { -10.0 * distance } else { nested.impossible }
-    :terraces => -(6.0 * distance).floor()
-    :needle => if at == first { 9.0 } else { -(3.0 * distance).floor() }
-    :pole => -2.0 * (1.0 - at[0]).ln() - distance
-    :flat => 1.5
+    :cone => -10.0 * distance
+    :cut_cone => if distance < 0.3 { -10.0 * distance } else { nested.impossible }
+    :rings => -(6.0 * distance).floor()
+    :pinpoint => if at == first { 9.0 } else { -(3.0 * distance).floor() }
+    :tilted_pole => -2.0 * (1.0 - at[0]).ln() - distance
+    :level => 1.5
     :nowhere => nested.impossible
   }
 }
 
 // Returns a run, and its draws in the order that they were made.
-fn watch(settings: Settings, model: Model) -> (Run<List<F64>>, List<Draw<List<F64>>>) {
+fn watch(settings: Settings, terrain: Terrain) -> (Run<List<F64>>, List<Draw<List<F64>>>) {
   var tried = List<List<F64>>()
   run = nested.sample(
     settings,
     uniforms => copy uniforms,
     at => {
       tried.push(at)
-      model.score(at, tried[0])
+      terrain.score(at, tried[0])
     },
   )
 
   expect run.endings[0].calls == tried.size
-  expect run.draws.all(draw => draw.score == model.score(draw.parameters, tried[0]))
+  expect run.draws.all(draw => draw.score == terrain.score(draw.parameters, tried[0]))
 
   made = run.draws.sorted_by(draw => tried.find(draw.parameters) else panic("it was never scored"))
   expect made.chunks_by(draw => draw.parameters).size == made.size
@@ -105,8 +105,8 @@ fn PlainRun.reason(self, settings: Settings, places: [List<F64>]) -> Stop? {
 
 fn is_close(a: F64, b: F64) -> Bool { a == b or (a - b).abs() <= 1e-9 * min(a.abs(), b.abs()) }
 
-fn replay(settings: Settings, model: Model) -> Stop {
-  (run, made) = watch(settings, model)
+fn replay(settings: Settings, terrain: Terrain) -> Stop {
+  (run, made) = watch(settings, terrain)
   var plain = PlainRun {}, reason: Stop? = none
   for at, draw in made {
     expect reason is none
@@ -124,7 +124,7 @@ fn replay(settings: Settings, model: Model) -> Stop {
   expect plain.live.max() == F64(ending.best)
   match ending.stop {
     :converged | :plateau | :flat_start | :no_fit => expect reason == ending.stop
-    :stuck => expect reason == :stuck or (reason is none and model == :needle)
+    :stuck => expect reason == :stuck or (reason is none and terrain == :pinpoint)
     :out_of_calls => expect reason is none and ending.calls == settings.max_calls
   }
 
@@ -153,29 +153,29 @@ fn expect_same_weighing(run: Run<List<F64>>, plain: PlainRun) {
 }
 
 test "a plain replay agrees with a run, at each kind of stop" {
-  cases: List<(Model, Size?, Stop)> = [
-    (:hill, none, :converged),
-    (:island, none, :converged),
-    (:terraces, none, :plateau),
-    (:flat, 12, :flat_start),
+  cases: List<(Terrain, Size?, Stop)> = [
+    (:cone, none, :converged),
+    (:cut_cone, none, :converged),
+    (:rings, none, :plateau),
+    (:level, 12, :flat_start),
     (:nowhere, 12, :no_fit),
-    (:needle, none, :stuck),
-    (:pole, none, :stuck),
-    (:hill, 12, :out_of_calls),
-    (:hill, 200, :out_of_calls),
-    (:island, 60, :out_of_calls),
-    (:terraces, 100, :out_of_calls),
+    (:pinpoint, none, :stuck),
+    (:tilted_pole, none, :stuck),
+    (:cone, 12, :out_of_calls),
+    (:cone, 200, :out_of_calls),
+    (:cut_cone, 60, :out_of_calls),
+    (:rings, 100, :out_of_calls),
   ]
 
-  (model, max_calls, stop) = cases[each(0..cases.size)]
+  (terrain, max_calls, stop) = cases[each(0..cases.size)]
   settings = Settings { dimensions: 2, seed: 1, population: 12, sweeps: 1, max_calls }
-  expect replay(settings, model) == stop
+  expect replay(settings, terrain) == stop
 }
 
 type Few = Int where 0 <= it <= 8
 
 test "a plain replay agrees with any small run" (
-  model: Model,
+  terrain: Terrain,
   seed: Int,
   extra: Few,
   spare: u8?,
@@ -184,5 +184,5 @@ test "a plain replay agrees with any small run" (
   population = 2 + extra
   max_calls = spare.map(calls => Size(population + calls))
   tolerance = if is_loose { 2.0 } else { 0.05 }
-  _ = replay(Settings { dimensions: 2, seed, population, tolerance, sweeps: 1, max_calls }, model)
+  _ = replay(Settings { dimensions: 2, seed, population, tolerance, sweeps: 1, max_calls }, terrain)
 }

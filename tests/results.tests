@@ -1,5 +1,5 @@
 import nested { NoFit, Run, Settings, Stop, Unfinished }
-import ./models { bell, log_normal, on_unit_line, small, stopped_by }
+import ./models { hump, log_normal, on_unit_line, small, stopped_by }
 
 // The chance of 30 heads and 10 tails, in some one order.
 fn tosses(heads: F64) -> F64 { 30.0 * heads.ln() + 10.0 * (1.0 - heads).ln() }
@@ -22,7 +22,7 @@ test "a bent coin is compared with a fair one" {
 }
 
 test "both models' errors count in a comparison" {
-  (one, two) = (bent_coin(), on_unit_line(small(1), bell))
+  (one, two) = (bent_coin(), on_unit_line(small(1), hump))
   expect nested.compare(one, two).error
     .powi(2)
     .is_near(one.error.powi(2) + two.error.powi(2), 1e-15)

@@ -1,10 +1,10 @@
 import nested { BadScore, Settings }
 import ./checks { expect_evidence, expect_rules }
-import ./models { bell, on_unit_line, small }
+import ./models { hump, on_unit_line, small }
 
 test "a run converges as soon as the remaining evidence is below its tolerance" {
   tolerance = each(1.0, 0.01, 1e-4)
-  run = on_unit_line(Settings { ..small(1), tolerance }, bell)
+  run = on_unit_line(Settings { ..small(1), tolerance }, hump)
   ending = run.endings[0]
   expect ending.stop == :converged and 0.9 * tolerance < ending.remaining < tolerance
 
@@ -41,10 +41,10 @@ test "a run says so if nothing fits" {
 }
 
 test "a run is stuck if its best point has nothing like it nearby" {
-  var needle: F64? = none
+  var first: F64? = none
   run = on_unit_line(small(1), x => {
-    if needle is none { needle = x }
-    if needle == x { 1.0 } else { 0.0 }
+    if first is none { first = x }
+    if first == x { 1.0 } else { 0.0 }
   })
 
   expect run.endings[0].stop == :stuck and not run.is_converged()
@@ -66,7 +66,7 @@ test "a run stops at max_calls exactly, even partway through replacing a tie" {
   var calls = 0
   run = on_unit_line(Settings { ..small(1), max_calls }, x => {
     calls += 1
-    if x < 0.5 { bell(x) } else { nested.impossible }
+    if x < 0.5 { hump(x) } else { nested.impossible }
   })
 
   expect run.endings[0].stop == :out_of_calls and not run.is_converged()
@@ -75,11 +75,11 @@ test "a run stops at max_calls exactly, even partway through replacing a tie" {
 }
 
 test "a run that needs just max_calls converges, and one call fewer doesn't" {
-  free = on_unit_line(small(1), bell)
+  free = on_unit_line(small(1), hump)
   calls = free.endings[0].calls
-  just_enough = on_unit_line(Settings { ..small(1), max_calls: calls }, bell)
+  just_enough = on_unit_line(Settings { ..small(1), max_calls: calls }, hump)
   expect just_enough.is_converged() and just_enough.draws == free.draws
-  expect not on_unit_line(Settings { ..small(1), max_calls: calls - 1 }, bell).is_converged()
+  expect not on_unit_line(Settings { ..small(1), max_calls: calls - 1 }, hump).is_converged()
 }
 
 test "a model that samples another has a limit of its own" {
@@ -90,8 +90,8 @@ test "a model that samples another has a limit of its own" {
     uniforms => uniforms[0],
     x => {
       calls += 1
-      expect on_unit_line(inner, bell).endings[0].stop == :out_of_calls
-      bell(x)
+      expect on_unit_line(inner, hump).endings[0].stop == :out_of_calls
+      hump(x)
     },
   )
 
@@ -109,7 +109,7 @@ test "prior is called for each score, and then once for each draw" {
     },
     x => {
       scores += 1
-      bell(x)
+      hump(x)
     },
   )
 
@@ -122,7 +122,7 @@ test "a score that isn't a number fails the run, and says where" {
 
   // The first points are unlikely to find the narrower range, so a search does.
   width = each(0.1, 1e-4)
-  _ = on_unit_line(small(1), x => if x.is_near(0.4, width) { bad } else { bell(x) }) catch e {
+  _ = on_unit_line(small(1), x => if x.is_near(0.4, width) { bad } else { hump(x) }) catch e {
     expect e.uniforms[0].is_near(0.4, width) and e.score.bits() == bad.bits()
     return
   }
