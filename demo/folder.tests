@@ -2,7 +2,7 @@ import nested { Settings }
 import sim
 import system { FakeDisk, FakeLog, FakeStdout }
 import tasks
-import ../tests/models { Drawn, Model }
+import ../tests/models { Drawn, Model, five_dimensions }
 
 const readme: Str = embed "../README.md"
 const program: Str = embed "folder.stet"
@@ -26,7 +26,7 @@ fn run_job(settings: Settings, piece: Size) {
 }
 
 fn run_two_jobs() {
-  for seed in [1, 2] { run_job(Settings { dimensions: 5, seed }, 100_000) }
+  for seed in [1, 2] { run_job(Settings { ..five_dimensions, seed }, 100_000) }
   expect io.list_names("saves").size == 28
 }
 

@@ -1,11 +1,9 @@
 import nested { BadScore, CarryOnError, Settings, Stop }
 import ./checks { evidence, expect_same }
-import ./models { Drawn, Model, numbers }
-
-const five = Settings { dimensions: 5, seed: 1 }
+import ./models { Drawn, Model, five_dimensions, numbers }
 
 test "a run that was out of calls goes on from the very next call" {
-  first = Model.bell.run(Settings { ..five, max_calls: 100_000 })
+  first = Model.bell.run(Settings { ..five_dimensions, max_calls: 100_000 })
   expect first.endings[0].stop == :out_of_calls and first.draws.size == 1851
 
   one_more = Model.bell.carry_on(first, max_calls: 100_001)
@@ -14,7 +12,7 @@ test "a run that was out of calls goes on from the very next call" {
   rest = Model.bell.carry_on(first)
   expect rest.is_converged() and evidence(rest) == "-0.04 ± 0.15"
   expect rest.draws.size == 9289 and rest.endings[0].calls == 1_333_558
-  expect_same(rest, Model.bell.run(five))
+  expect_same(rest, Model.bell.run(five_dimensions))
 }
 
 test "a run that converged too soon goes further at a tighter tolerance" {
@@ -77,8 +75,9 @@ fn refusal(run: Drawn, tolerance: F64, max_calls: Size?) -> CarryOnError? {
 }
 
 test "a merge, a looser tolerance and too few calls are refused, in that order" {
-  run = Model.bell.run(Settings { ..five, max_calls: 100_000 })
-  merged = nested.merge([run, Model.bell.run(Settings { ..five, seed: 2, max_calls: 500 })])
+  run = Model.bell.run(Settings { ..five_dimensions, max_calls: 100_000 })
+  merged =
+    nested.merge([run, Model.bell.run(Settings { ..five_dimensions, seed: 2, max_calls: 500 })])
   expect refusal(merged, 0.01, none) == :merged
   expect refusal(merged, 0.1, 99_999) == :merged
   expect refusal(run, 0.1, none) == :looser_tolerance(0.01)

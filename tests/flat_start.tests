@@ -1,6 +1,6 @@
 // Runs whose first points all tie, which can't tell a flat model from a floor around a small peak.
 import nested { Run, Score, Settings, Stop, Unfinished }
-import ./models { Drawn, Model, boxed, fixed, on_unit_line }
+import ./models { Drawn, Model, UpTo2, UpTo4, boxed, fixed, on_unit_line, staircase }
 
 fn expect_compared<P: Owned>(run: Run<P>) {
   expect nested.compare(run, fixed()).log_bayes_factor == run.log_evidence + 2.0
@@ -91,27 +91,25 @@ test "a plateau vouches for a flat start, unless that got higher" {
   for runs in [[flat, as_high], [as_high, flat]] { expect_compared(nested.merge(runs)) }
 }
 
-type Levels = List<Score> where 1 <= it.size <= 4
-type Dimensions = Size where it <= 2
-type Few = Int where 0 <= it <= 4
-data Plan { extra_points: Few, spare_calls: u8?, is_loose: Bool }
+type FewScores = List<Score> where 1 <= it.size <= 4
+data Plan { extra_points: UpTo4, spare_calls: u8?, is_loose: Bool }
 type Plans = List<Plan> where 1 <= it.size <= 3
 
 // The populations are so small that their first points often tie.
-fn on_staircase(levels: Levels, dimensions: Size, seed: Int, plan: Plan) -> Run<F64> {
+fn on_staircase(levels: FewScores, dimensions: Size, seed: Int, plan: Plan) -> Run<F64> {
   population = 2 + plan.extra_points
   max_calls = plan.spare_calls.map(calls => Size(population + calls))
   tolerance = if plan.is_loose { 1e300 } else { 0.01 }
   nested.sample(
     Settings { dimensions, seed, population, tolerance, sweeps: 1, max_calls },
     uniforms => uniforms.first() else 0.0,
-    x => levels[(x * F64(levels.size)).to_int_clamped(0, levels.size - 1)],
+    x => staircase(levels, x),
   )
 }
 
 test "whatever is merged, a side with parameters is only compared if its score changed" (
-  levels: Levels,
-  dimensions: Dimensions,
+  levels: FewScores,
+  dimensions: UpTo2,
   first_seed: u32,
   plans: Plans,
 ) {

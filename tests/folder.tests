@@ -1,20 +1,18 @@
 // A merge of a folder of saves uses each seed's latest.
 import nested { Settings }
 import ./checks { evidence, expect_same, reloaded }
-import ./models { Drawn, Model, numbers }
-
-const five = Settings { dimensions: 5, seed: 1 }
+import ./models { Drawn, Model, UpTo2, five_dimensions, numbers }
 
 // Returns one run as it was at 100,000 calls, at 200,000 and at its end.
 fn three_saves() -> (Drawn, Drawn, Drawn) {
-  a1 = Model.bell.run(Settings { ..five, max_calls: 100_000 })
+  a1 = Model.bell.run(Settings { ..five_dimensions, max_calls: 100_000 })
   a2 = Model.bell.carry_on(a1, max_calls: 200_000)
   a = Model.bell.carry_on(a2)
   expect a1.draws.size == 1851 and a2.draws.size == 2806 and a.endings[0].calls == 1_333_558
   (a1, a2, a)
 }
 
-fn second_seed() -> Drawn { Model.bell.run(Settings { ..five, seed: 2 }) }
+fn second_seed() -> Drawn { Model.bell.run(Settings { ..five_dimensions, seed: 2 }) }
 
 test "saves of one run merge to the latest, in any order" {
   (a1, a2, a) = three_saves()
@@ -39,7 +37,7 @@ test "the endings are in the order of the runs that are used" {
 test "every save of two runs is read back and merged" {
   var texts = List<Text>()
   for seed in [1, 2] {
-    var run = Model.bell.run(Settings { ..five, seed, max_calls: 100_000 })
+    var run = Model.bell.run(Settings { ..five_dimensions, seed, max_calls: 100_000 })
     texts.push(nested.save(run))
     while not run.is_converged() {
       run = Model.bell.carry_on(run, max_calls: run.endings[0].calls + 100_000)
@@ -133,10 +131,15 @@ test "a run with other settings is passed over if the latest has all its points"
   expect_same(nested.merge([pair, trio]), trio)
 }
 
-type Few = Int where 0 <= it <= 2
-
 // With few choices, saves often tie in calls and in tolerance. No `more_calls` means no limit.
-data SavePlan { seed: Few, more_calls: Few?, tightening: Few, is_read_back: Bool, is_merged: Bool }
+data SavePlan {
+  seed: UpTo2,
+  more_calls: UpTo2?,
+  tightening: UpTo2,
+  is_read_back: Bool,
+  is_merged: Bool,
+}
+
 type Folder = List<SavePlan> where 1 <= it.size <= 8
 
 fn SavePlan.make(self, model: Model, dimensions: Size) -> Drawn {
@@ -171,7 +174,7 @@ fn picked_by_hand(runs: [Drawn]) -> List<Drawn> {
 
 test "any folder merges as its latest saves do, whatever larger merge is beside them" (
   model: Model,
-  dimensions: Few,
+  dimensions: UpTo2,
   folder: Folder,
   has_merge: Bool,
 ) {
@@ -188,11 +191,11 @@ test "any folder merges as its latest saves do, whatever larger merge is beside 
 
 test "a save with fewer calls changes nothing, wherever it's added" (
   model: Model,
-  dimensions: Few,
+  dimensions: UpTo2,
   folder: Folder,
   which: u8,
   cut: u8,
-  tightening: Few,
+  tightening: UpTo2,
 ) {
   runs = folder.map(save => save.make(model, dimensions))
   ending = runs[which % runs.size].endings[0]
@@ -210,7 +213,7 @@ test "a save with fewer calls changes nothing, wherever it's added" (
   }
 }
 
-data Stranger { model: Model, seed: Few, extra: Few, sweeps: Few, more_calls: u8 }
+data Stranger { model: Model, seed: UpTo2, extra: UpTo2, sweeps: UpTo2, more_calls: u8 }
 type Strangers = List<Stranger> where 1 <= it.size <= 4
 
 test "whatever runs share a seed, a merge has every draw or is refused" (strangers: Strangers) {
@@ -260,7 +263,7 @@ fn expect_same_one_by_one(runs: [Drawn]) {
 
 test "any folder merges the same when its saves are read one by one" (
   model: Model,
-  dimensions: Few,
+  dimensions: UpTo2,
   folder: Folder,
 ) {
   expect_same_one_by_one(folder.map(save => save.make(model, dimensions)))

@@ -4,7 +4,7 @@ import ../core/envelope
 import ../core/journal { Journal }
 import ../core/saved { Part }
 import ./checks { expect_rules, reloaded }
-import ./models { Drawn, Model, numbers }
+import ./models { Drawn, Model, UpTo2, numbers }
 
 // Returns true if the text was accepted.
 fn try_text(text: Str) -> Bool {
@@ -87,12 +87,11 @@ fn Part.apply(edit self, change: Edit) {
   }
 }
 
-type Few = Int where 0 <= it <= 2
 type Edits = List<Edit> where it.size <= 4
 
 test "a run can be edited in any way, and given any reason for stopping" (
   model: Model,
-  dimensions: Few,
+  dimensions: UpTo2,
   seed: Int,
   edits: Edits,
 ) {

@@ -1,6 +1,6 @@
 import nested { MergeError, Run, Score, Settings }
 import ./checks { expect_evidence, expect_rules }
-import ./models { hump, on_unit_line, small }
+import ./models { UpTo8, hump, on_unit_line, small, staircase }
 
 fn hump_run(seed: Int) -> Run<F64> { on_unit_line(small(1, seed), hump) }
 
@@ -58,9 +58,7 @@ expect "{MergeError.same_seed(7)}" == "two runs have the seed 7, so they aren't 
 expect "{MergeError.different_dimensions}"
   == "the runs differ in dimensions, so they aren't of one model"
 
-type Extra = Int where 0 <= it <= 8
-
-test "runs with ties pool their populations, however they're grouped" (extras: [Extra; 3]) {
+test "runs with ties pool their populations, however they're grouped" (extras: [UpTo8; 3]) {
   runs = List.filled_by(3, seed => {
     settings = Settings { dimensions: 1, seed, population: 2 + extras[seed] }
     on_unit_line(settings, x => if x < 0.2 { nested.impossible } else { (8.0 * x).floor() })
@@ -78,18 +76,16 @@ test "runs with ties pool their populations, however they're grouped" (extras: [
   }
 }
 
-type Levels = List<Score> where 1 <= it.size <= 8
+type Scores = List<Score> where 1 <= it.size <= 8
 
 test "runs on any staircase merge into one that keeps the rules" (
-  levels: Levels,
+  levels: Scores,
   spares: [u8?; 3],
 ) {
   runs = List.filled_by(3, seed => {
     population = 2 + seed
     max_calls = spares[seed].map(calls => Size(population + calls))
-    on_unit_line(Settings { dimensions: 1, seed, population, max_calls }, x => {
-      levels[(x * F64(levels.size)).to_int_clamped(0, levels.size - 1)]
-    })
+    on_unit_line(Settings { dimensions: 1, seed, population, max_calls }, x => staircase(levels, x))
   })
 
   merged = nested.merge(runs)

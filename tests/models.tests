@@ -6,6 +6,15 @@ pub fn small(dimensions: Size, seed: Int = 1) -> Settings {
   Settings { dimensions, seed, population: 100, sweeps: 3 }
 }
 
+pub const five_dimensions = Settings { dimensions: 5, seed: 1 }
+
+// These keep a generated input small.
+pub type UpTo2 = Int where 0 <= it <= 2
+pub type UpTo3 = Int where 0 <= it <= 3
+pub type UpTo4 = Int where 0 <= it <= 4
+pub type UpTo8 = Int where 0 <= it <= 8
+pub type UpTo12 = Int where 0 <= it <= 12
+
 pub fn log_normal(x: F64, mean: F64, deviation: F64) -> F64 {
   -0.5 * ((x - mean) / deviation).powi(2) - (deviation * tau.sqrt()).ln()
 }
@@ -67,6 +76,11 @@ pub fn on_unit_line(settings: Settings, score: fn(F64) -> F64) -> Run<F64> {
 
 // Its evidence is 1.
 pub fn hump(x: F64) -> F64 { log_normal(x, 0.4, 0.02) }
+
+// The line from 0 to 1 is cut into equal steps, which have these scores.
+pub fn staircase(levels: [F64], x: F64) -> F64 {
+  levels[(x * F64(levels.size)).to_int_clamped(0, levels.size - 1)]
+}
 
 // Its evidence is 1. The score is -1e30 outside a box that fills a 625th of the prior.
 pub fn boxed(seed: Int) -> Run<List<F64>> {

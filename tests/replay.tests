@@ -2,6 +2,7 @@
 // no logarithms. The claims share the tally's arithmetic with the code, and this shares nothing.
 import nested { Draw, Run, Settings, Stop }
 import ./checks { evidence }
+import ./models { UpTo8 }
 
 type Terrain = cone | cut_cone | rings | pinpoint | tilted_pole | level | nowhere
 
@@ -172,12 +173,10 @@ test "a plain replay agrees with a run, at each kind of stop" {
   expect replay(settings, terrain) == stop
 }
 
-type Few = Int where 0 <= it <= 8
-
 test "a plain replay agrees with any small run" (
   terrain: Terrain,
   seed: Int,
-  extra: Few,
+  extra: UpTo8,
   spare: u8?,
   is_loose: Bool,
 ) {

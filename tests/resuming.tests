@@ -1,10 +1,10 @@
 // However a run is stopped, saved, read back and carried on, it's the run that one go would make.
 import nested { Settings }
 import ./checks { evidence, expect_same, reloaded }
-import ./models { Model, numbers }
+import ./models { Model, UpTo3, five_dimensions, numbers }
 
 test "a run ends the same if it's saved at every 100,000 calls" {
-  settings = Settings { dimensions: 5, seed: 1 }
+  settings = five_dimensions
   var run = Model.bell.run(Settings { ..settings, max_calls: 100_000 })
   while not run.is_converged() {
     run = Model.bell.carry_on(reloaded(run), max_calls: run.endings[0].calls + 100_000)
@@ -38,17 +38,15 @@ test "a run goes on from partway through replacing a tie" {
   expect_same(run, Model.stairs.run(settings))
 }
 
-type Few = Int where 0 <= it <= 3
-
 // A piece with no `more_calls` has no limit.
-data Piece { more_calls: u8?, tightening: Few, is_saved: Bool }
+data Piece { more_calls: u8?, tightening: UpTo3, is_saved: Bool }
 type Pieces = List<Piece> where it.size <= 8
 
 test "any run in any pieces is the run that one go makes" (
   model: Model,
-  dimensions: Few,
+  dimensions: UpTo3,
   seed: Int,
-  extra: Few,
+  extra: UpTo3,
   pieces: Pieces,
 ) {
   population = 2 + 2 * extra

@@ -1,6 +1,6 @@
 import nested { Settings, Stop }
 import ./checks { evidence, expect_same, reloaded }
-import ./models { Model, numbers, stopped_by }
+import ./models { Model, five_dimensions, numbers, stopped_by }
 
 test "a run reads back the same, whatever its reason for stopping" {
   run = stopped_by(each(Stop.all))
@@ -20,17 +20,16 @@ test "a run that never got going reads back, and stays as it is when it's carrie
   expect ending.settings.tolerance == 1e-6 and ending.stop == stop and ending.calls == 500
 }
 
-const five = Settings { dimensions: 5, seed: 1 }
-
 test "runs that were read back can be merged, and so can their merge" {
-  merged = nested.merge([1, 2].map(seed => reloaded(Model.bell.run(Settings { ..five, seed }))))
+  merged =
+    nested.merge([1, 2].map(seed => reloaded(Model.bell.run(Settings { ..five_dimensions, seed }))))
   expect evidence(merged) == "-0.12 ± 0.10" and merged.draws.size == 18_660
 
   back = reloaded(merged)
   expect nested.compare(back, merged).log_bayes_factor == 0.0
   expect Model.bell.carry_on(back) fails :merged
 
-  first = Model.bell.run(Settings { ..five, max_calls: 100_000 })
+  first = Model.bell.run(Settings { ..five_dimensions, max_calls: 100_000 })
   expect nested.merge([back, first]) fails :same_seed(1)
 }
 

@@ -1,6 +1,6 @@
 import nested { BadScore, Settings }
 import ./checks { expect_evidence, expect_rules }
-import ./models { hump, on_unit_line, small }
+import ./models { UpTo12, hump, on_unit_line, small, staircase }
 
 test "a run converges as soon as the remaining evidence is below its tolerance" {
   tolerance = each(1.0, 0.01, 1e-4)
@@ -149,15 +149,20 @@ test "the model's own failures reach its caller" {
   expect nested.sample(small(1), look_up, solve) fails OffTable {}
 }
 
-type Few = Int where 0 <= it <= 12
 type Levels = List<F64> where 1 <= it.size <= 8
 
-test "any staircase of scores keeps the rules" (levels: Levels, seed: Int, extra: Few, spare: u8?) {
+test "any staircase of scores keeps the rules" (
+  levels: Levels,
+  seed: Int,
+  extra: UpTo12,
+  spare: u8?,
+) {
   population = 2 + extra
   max_calls = spare.map(calls => Size(population + calls))
-  run = on_unit_line(Settings { dimensions: 1, seed, population, max_calls }, x => {
-    levels[(x * F64(levels.size)).to_int_clamped(0, levels.size - 1)]
-  }) catch e {
+  run = on_unit_line(
+    Settings { dimensions: 1, seed, population, max_calls },
+    x => staircase(levels, x),
+  ) catch e {
     expect e.score.is_nan() or e.score == F64.infinity()
     return
   }

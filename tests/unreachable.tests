@@ -1,7 +1,7 @@
 // Peaks that are too narrow, or too far out in a tail, for the uniform numbers to reach.
 import nested { Settings, Unfinished }
 import ./checks { evidence, expect_rules, expect_same, reloaded }
-import ./models { Drawn, Model, fixed, log_normal, numbers }
+import ./models { Drawn, Model, UpTo3, fixed, log_normal, numbers }
 
 // A tail has an exponential prior, and data with this mean. A needle has this deviation.
 type Peak = tail(F64) | mirrored_tail(F64) | needle(F64)
@@ -141,16 +141,14 @@ fn live_ones_share_a_number(run: Drawn) -> Bool {
     .any(different => different.size == 1)
 }
 
-type Few = Int where 0 <= it <= 3
-
 // The widths and means run from well within an F64's reach to well beyond it.
 data Trial {
   is_needle: Bool,
   depth: u8,
-  others: Few,
-  axis: Few,
+  others: UpTo3,
+  axis: UpTo3,
   ignores_others: Bool,
-  extra_points: Few,
+  extra_points: UpTo3,
   seed: Int,
 }
 
@@ -160,7 +158,7 @@ fn Trial.landscape(self) -> Landscape {
   Landscape { peak, axis: @axis % (@others + 1), ignores_others: @ignores_others }
 }
 
-fn Trial.settings(self, tightening: Few) -> Settings {
+fn Trial.settings(self, tightening: UpTo3) -> Settings {
   Settings {
     dimensions: @others + 1,
     seed: @seed,
@@ -170,7 +168,7 @@ fn Trial.settings(self, tightening: Few) -> Settings {
   }
 }
 
-test "no run finishes with its live points sharing a number" (trial: Trial, tightening: Few) {
+test "no run finishes with its live points sharing a number" (trial: Trial, tightening: UpTo3) {
   run = trial.landscape().run(trial.settings(tightening))
   if run.endings[0].stop is :converged | :plateau {
     expect not live_ones_share_a_number(run)
@@ -181,7 +179,7 @@ test "no run finishes with its live points sharing a number" (trial: Trial, tigh
 
 test "a run near the limit of an F64 goes on from any save as it does in one go" (
   trial: Trial,
-  tightening: Few,
+  tightening: UpTo3,
   more_calls: u16?,
 ) {
   landscape = trial.landscape()
