@@ -7,10 +7,11 @@ import parallel
 fn centered(uniforms: [F64]) -> List<F64> { uniforms.map(u => u - 0.5) }
 
 // The evidence is 1, and the fit is 0 outside the cube whose side is `side`.
-fn bell_run(settings: Settings, side: F64 = 1.0) -> Run<List<F64>> {
+fn centered_run(settings: Settings, deviation: F64 = 0.02, side: F64 = 1.0) -> Run<List<F64>> {
+  log_scale = F64(settings.dimensions) * (deviation * tau.sqrt()).ln()
   nested.sample(settings, centered, offsets => {
     if offsets.any(x => x.abs() > side / 2.0) { return nested.impossible }
-    offsets.sum(x => -0.5 * (x / 0.02).powi(2)) - F64(offsets.size) * (0.02 * tau.sqrt()).ln()
+    offsets.sum(x => -0.5 * (x / deviation).powi(2)) - log_scale
   })
 }
 
@@ -22,42 +23,49 @@ fn is_right(name: Str, run: Run<List<F64>>) -> Bool {
 
 fn reads_back(run: Run<List<F64>>) -> Bool { nested.load(nested.save(run), centered) == run }
 
-fn thirty_dimensions() -> Run<List<F64>> {
-  nested.sample(Settings { dimensions: 30, seed: 1 }, centered, offsets => {
-    offsets.sum(x => -0.5 * (x / 0.03).powi(2) - (0.03 * tau.sqrt()).ln())
+fn handles_a_crowd() -> Bool {
+  settings = Settings { dimensions: 2, seed: 1, population: 100_000, sweeps: 2 }
+  is_right("crowd", centered_run(settings, side: 0.25))
+}
+
+fn handles_forty_dimensions() -> Bool {
+  is_right("forty", centered_run(Settings { dimensions: 40, seed: 1, population: 100 }))
+}
+
+// It's saved and read back within 5 seconds.
+fn handles_thirty_dimensions() -> Bool {
+  run = centered_run(Settings { dimensions: 30, seed: 1 }, deviation: 0.03)
+  start = Clock.monotonic()
+  is_right("thirty", run) and run.draws.size == 39_834 and Clock.monotonic() - start < 5s
+}
+
+fn handles_many_runs() -> Bool {
+  runs = parallel.filled_by(1000, seed => {
+    centered_run(Settings { dimensions: 2, seed, population: 50, sweeps: 3 })
   })
+
+  many = nested.merge(runs)
+  folder = nested.merge(earlier_saves(runs) + runs)
+  Console.print("folder: {folder}")
+  is_right("many", many) and folder == many
 }
 
 // Returns ten saves of each run, which were made before it ended.
 fn earlier_saves(runs: [Run<List<F64>>]) -> List<Run<List<F64>>> {
   parallel.filled_by(10 * runs.size, at => {
     ending = runs[at / 10].endings[0]
-    bell_run(Settings { ..ending.settings, max_calls: Size(ending.calls * (at % 10 + 1) / 11) })
+    max_calls = Size(ending.calls * (at % 10 + 1) / 11)
+    centered_run(Settings { ..ending.settings, max_calls })
   })
 }
 
 fn main() -> u8 {
-  crowd = bell_run(Settings { dimensions: 2, seed: 1, population: 100_000, sweeps: 2 }, side: 0.25)
-  wide = bell_run(Settings { dimensions: 40, seed: 1, population: 100 })
-  runs = parallel.filled_by(1000, seed => {
-    bell_run(Settings { dimensions: 2, seed, population: 50, sweeps: 3 })
-  })
-
-  many = nested.merge(runs)
-
-  thirty = thirty_dimensions()
-  start = Clock.monotonic()
-  is_thirty_right = is_right("thirty", thirty) and thirty.draws.size == 39_834
-  is_quick = Clock.monotonic() - start < 5s
-
-  folder = nested.merge(earlier_saves(runs) + runs)
-  Console.print("folder: {folder}")
-
   results = [
-    is_right("crowd", crowd),
-    is_right("wide", wide),
-    is_right("many", many),
-    folder == many,
+    handles_a_crowd(),
+    handles_forty_dimensions(),
+    handles_thirty_dimensions(),
+    handles_many_runs(),
   ]
-  if results.has(false) or not is_thirty_right or not is_quick { 1 } else { 0 }
+
+  if results.has(false) { 1 } else { 0 }
 }
