@@ -1,6 +1,6 @@
 // The checks that more than one file of tests makes of a run.
-import nested { Run }
-import ./models { Drawn, numbers }
+import nested { Run, Stop, Unfinished }
+import ./models { Drawn, fixed, numbers }
 
 pub fn expect_evidence<P: Owned>(run: Run<P>, log_evidence: F64) {
   expect run.log_evidence.is_near(log_evidence, 3.0 * run.error)
@@ -17,6 +17,18 @@ pub fn expect_rules<P: Owned>(run: Run<P>) {
 
   total = if run.log_evidence == nested.impossible { 0.0 } else { 1.0 }
   expect run.draws.sum(draw => draw.weight).is_near(total, 1e-9)
+}
+
+// Expects it to be accepted on either side of a comparison.
+pub fn expect_compared<P: Owned>(run: Run<P>) {
+  expect nested.compare(run, fixed()).log_bayes_factor == run.log_evidence + 2.0
+  expect nested.compare(fixed(), run).log_bayes_factor == -2.0 - run.log_evidence
+}
+
+// Expects it to be refused on either side of a comparison, for this reason.
+pub fn expect_refused<P: Owned>(run: Run<P>, stop: Stop) {
+  expect nested.compare(run, fixed()) fails Unfinished { stop }
+  expect nested.compare(fixed(), run) fails Unfinished { stop }
 }
 
 pub fn expect_same(one: Drawn, other: Drawn) {

@@ -1,6 +1,144 @@
-import nested { Run, Settings, Stop, Unfinished }
-import ./checks { evidence }
-import ./models { Model, hump, on_unit_line, small }
+// Comparing two models: the Bayes factor, and which runs and merges are refused.
+import nested { Run, Score, Settings, Stop, Unfinished }
+import ./checks { evidence, expect_compared, expect_refused }
+import ./models {
+  Drawn, Model, UpTo2, UpTo4, bent_coin, boxed, fair_coin, fixed, hump, no_fit_run, on_unit_line,
+  small, staircase, stopped_by, tosses, unfinished_coin,
+}
+
+test "a bent coin is compared with a fair one" {
+  exact = 31.0.ln_gamma() + 11.0.ln_gamma() - 42.0.ln_gamma() - tosses(0.5)
+  bent = bent_coin()
+  comparison = nested.compare(bent, fair_coin())
+  expect comparison.error == bent.error and comparison.error < 0.15
+  expect comparison.log_bayes_factor.is_near(exact, 3.0 * comparison.error)
+  expect nested.compare(fair_coin(), bent).log_bayes_factor == -comparison.log_bayes_factor
+}
+
+test "both models' errors count in a comparison" {
+  (one, two) = (bent_coin(), on_unit_line(small(1), hump))
+  expect nested.compare(one, two).error
+    .powi(2)
+    .is_near(one.error.powi(2) + two.error.powi(2), 1e-15)
+}
+
+test "a run that didn't finish isn't compared, unless it's merged with one that got to the top" {
+  expect nested.compare(unfinished_coin(1), fair_coin()) fails Unfinished { stop: :out_of_calls }
+  expect nested.compare(fair_coin(), no_fit_run()) fails Unfinished { stop: :no_fit }
+  expect nested.compare(nested.merge([unfinished_coin(1), bent_coin()]), fair_coin()) succeeds
+}
+
+test "a run is compared just when it converged or reached a plateau, on either side" {
+  stop = each(Stop.all)
+  (run, other) = (stopped_by(stop), stopped_by(:converged, seed: 2))
+  match stop {
+    :converged | :plateau => {
+      expect nested.compare(run, other).log_bayes_factor == run.log_evidence - other.log_evidence
+      expect nested.compare(other, run).log_bayes_factor == other.log_evidence - run.log_evidence
+    }
+    :flat_start | :no_fit | :stuck | :out_of_calls => {
+      expect nested.compare(run, other) fails Unfinished { stop }
+      expect nested.compare(other, run) fails Unfinished { stop }
+    }
+  }
+}
+
+test "merging runs that didn't finish doesn't make one that did" {
+  merged = nested.merge([stopped_by(:stuck), stopped_by(:no_fit, 2), stopped_by(:out_of_calls, 3)])
+  expect nested.compare(merged, fair_coin()) fails Unfinished { stop: :stuck }
+}
+
+test "a refused merge gives the reason of the run that got highest, wherever it's listed" {
+  runs = [stopped_by(:no_fit), stopped_by(:out_of_calls, 2), stopped_by(:stuck, 3)]
+  turn = each(0..3)
+  merged = nested.merge(List.filled_by(3, at => runs[(at + turn) % 3]))
+  expect nested.compare(merged, fair_coin()) fails Unfinished { stop: :stuck }
+}
+
+expect "{Unfinished { stop: :stuck }}"
+  == "can't compare a run that stopped because a search for a better point couldn't move"
+
+test "a run that only saw the floor around a small box isn't compared" {
+  run = boxed(seed: 2)
+  expect run.endings[0].stop == :flat_start
+  expect run.endings[0].calls == 500 and run.log_evidence == -1e30
+  expect run.draws.size == 500 and run.draws.all(draw => draw.score == -1e30)
+  expect_refused(run, :flat_start)
+}
+
+expect "{Unfinished { stop: :flat_start }}"
+  == "can't compare a run that stopped because all of the first points have the same score"
+
+test "a run that found the box is compared, even if it's merged with a flat start" {
+  found = boxed(seed: 1)
+  expect "{found}" == "log evidence 0.65 ± 0.81, converged"
+  expect_compared(found)
+
+  merged = nested.merge([found, boxed(seed: 2)])
+  expect "{merged}".starts_with("log evidence -0.04 ± 0.81,") and not merged.is_converged()
+  expect_compared(merged)
+}
+
+test "merging flat starts doesn't make a run that finished" {
+  expect_refused(nested.merge([boxed(seed: 2), boxed(seed: 3)]), :flat_start)
+}
+
+fn stairs_run(seed: Int, population: Size = 500) -> Drawn {
+  Model.stairs.run(Settings { dimensions: 1, seed, population })
+}
+
+fn stop_and_scores(run: Drawn) -> (Stop, List<F64>) {
+  (run.endings[0].stop, run.draws.map(draw => F64(draw.score)))
+}
+
+test "a plateau vouches for a flat start, unless that got higher" {
+  flat = stairs_run(seed: 18, population: 2)
+  lower = stairs_run(seed: 32, population: 2)
+  as_high = stairs_run(seed: 17, population: 2)
+  expect stop_and_scores(flat) == (:flat_start, [12.0, 12.0])
+  expect stop_and_scores(lower) == (:plateau, [6.0, 9.0, 9.0])
+  expect stop_and_scores(as_high) == (:plateau, [9.0, 12.0, 12.0])
+  for runs in [[flat, lower], [lower, flat]] { expect_refused(nested.merge(runs), :flat_start) }
+  for runs in [[flat, as_high], [as_high, flat]] { expect_compared(nested.merge(runs)) }
+}
+
+type FewScores = List<Score> where 1 <= it.size <= 4
+data Plan { extra_points: UpTo4, spare_calls: u8?, is_loose: Bool }
+type Plans = List<Plan> where 1 <= it.size <= 3
+
+// The populations are so small that their first points often tie.
+fn on_staircase(levels: FewScores, dimensions: Size, seed: Int, plan: Plan) -> Run<F64> {
+  population = 2 + plan.extra_points
+  max_calls = plan.spare_calls.map(calls => Size(population + calls))
+  tolerance = if plan.is_loose { 1e300 } else { 0.01 }
+  nested.sample(
+    Settings { dimensions, seed, population, tolerance, sweeps: 1, max_calls },
+    uniforms => uniforms.first() else 0.0,
+    x => staircase(levels, x),
+  )
+}
+
+test "whatever is merged, a side with parameters is only compared if its score changed" (
+  levels: FewScores,
+  dimensions: UpTo2,
+  first_seed: u32,
+  plans: Plans,
+) {
+  merged = nested.merge(List.filled_by(plans.size, at => {
+    on_staircase(levels, dimensions, Int(first_seed) + at, plans[at])
+  }))
+
+  score = merged.draws[0].score
+  if merged.draws.any(draw => draw.score != score) { return }
+
+  if dimensions == 0 and score != nested.impossible {
+    expect nested.compare(merged, fixed()) succeeds
+    expect nested.compare(fixed(), merged) succeeds
+  } else {
+    expect nested.compare(merged, fixed()) fails Unfinished { .. }
+    expect nested.compare(fixed(), merged) fails Unfinished { .. }
+  }
+}
 
 // Its log evidence is 0, with no error.
 fn baseline() -> Run<F64> { nested.sample(small(0, seed: -1), _ => 0.5, _ => 0.0) }

@@ -98,6 +98,17 @@ pub fn fixed() -> Run<F64> {
   nested.sample(Settings { dimensions: 0, seed: 100 }, _ => 0.0, _ => -2.0)
 }
 
+// The chance of 30 heads and 10 tails, in some one order.
+pub fn tosses(heads: F64) -> F64 { 30.0 * heads.ln() + 10.0 * (1.0 - heads).ln() }
+
+pub fn fair_coin() -> Run<F64> { nested.sample(small(0), _ => 0.5, tosses) }
+pub fn bent_coin() -> Run<F64> { on_unit_line(small(1, seed: 2), tosses) }
+pub fn no_fit_run() -> Run<F64> { on_unit_line(small(1, seed: 3), _ => nested.impossible) }
+
+pub fn unfinished_coin(seed: Int) -> Run<F64> {
+  on_unit_line(Settings { ..small(1, seed), max_calls: 100 }, tosses)
+}
+
 // Returns a run that stopped for the given reason. All but `:flat_start` and `:no_fit` retire some
 // points first.
 pub fn stopped_by(stop: Stop, seed: Int = 1) -> Run<F64> {

@@ -1,6 +1,6 @@
 import nested { BadScore, Settings }
-import ./checks { expect_evidence, expect_rules }
-import ./models { UpTo12, hump, on_unit_line, small, staircase }
+import ./checks { expect_compared, expect_evidence, expect_refused, expect_rules }
+import ./models { Model, UpTo12, hump, on_unit_line, small, staircase }
 
 test "a run converges as soon as the remaining evidence is below its tolerance" {
   tolerance = each(1.0, 0.01, 1e-4)
@@ -31,6 +31,41 @@ test "a model with no parameters has its fit as its evidence" {
   expect run.endings[0].stop == :plateau
   expect run.log_evidence == -4.5 and run.error == 0.0
   expect_rules(run)
+}
+
+test "a tie that comes after some points have retired is a plateau" {
+  run = Model.stairs.run(Settings { dimensions: 1, seed: 1 })
+  expect run.endings[0].stop == :plateau and "{run}".starts_with("log evidence 13.18 ± 0.07,")
+  expect_compared(run)
+}
+
+test "it's a plateau even if only impossible points have retired" {
+  run = on_unit_line(Settings { dimensions: 1, seed: 1 }, x => if x < 0.5 {
+    -1e30
+  } else {
+    nested.impossible
+  })
+
+  expect run.endings[0].stop == :plateau
+  expect_compared(run)
+}
+
+test "a constant score is a plateau with no dimensions, and a flat start with one" {
+  (max_calls, tolerance): (Size?, F64) = each((none, 0.01), (500, 0.01), (none, 1e300))
+  settings = Settings { dimensions: 0, seed: 100, max_calls, tolerance }
+  level = nested.sample(settings, _ => 0.0, _ => -2.0)
+  expect level.endings[0].stop == :plateau and level.log_evidence == -2.0 and level.error == 0.0
+  expect_compared(level)
+
+  flat = nested.sample(Settings { ..settings, dimensions: 1 }, _ => 0.0, _ => -2.0)
+  expect flat.endings[0].stop == :flat_start and flat.log_evidence == -2.0 and flat.error == 0.0
+  expect flat.draws == level.draws and flat.endings[0].calls == level.endings[0].calls
+  expect_refused(flat, :flat_start)
+}
+
+test "first points that are all impossible aren't a flat start" {
+  run = on_unit_line(Settings { dimensions: 2, seed: 1 }, _ => nested.impossible)
+  expect run.endings[0].stop == :no_fit
 }
 
 test "a run says so if nothing fits" {

@@ -1,6 +1,6 @@
 // Peaks that are too narrow, or too far out in a tail, for the uniform numbers to reach.
-import nested { Settings, Unfinished }
-import ./checks { evidence, expect_rules, expect_same, reloaded }
+import nested { Settings }
+import ./checks { evidence, expect_refused, expect_rules, expect_same, reloaded }
 import ./models { Drawn, Model, UpTo3, fixed, log_normal, numbers }
 
 // A tail has an exponential prior, and data with this mean. A needle has this deviation.
@@ -31,8 +31,7 @@ const far = Landscape { peak: :tail(50.0) }
 
 fn expect_stuck(run: Drawn) {
   expect run.endings[0].stop == :stuck and not run.is_converged()
-  expect nested.compare(run, fixed()) fails Unfinished { stop: :stuck }
-  expect nested.compare(fixed(), run) fails Unfinished { stop: :stuck }
+  expect_refused(run, :stuck)
   expect_rules(run)
 }
 
