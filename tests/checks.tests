@@ -1,5 +1,5 @@
 // The checks that more than one file of tests makes of a run.
-import nested { Run, Stop, Unfinished }
+import nested { Run, Settings, Stop, Unfinished }
 import ./models { Drawn, fixed, numbers }
 
 pub fn expect_evidence<P: Owned>(run: Run<P>, log_evidence: F64) {
@@ -29,6 +29,20 @@ pub fn expect_compared<P: Owned>(run: Run<P>) {
 pub fn expect_refused<P: Owned>(run: Run<P>, stop: Stop) {
   expect nested.compare(run, fixed()) fails Unfinished { stop }
   expect nested.compare(fixed(), run) fails Unfinished { stop }
+}
+
+pub fn expect_stuck(run: Drawn) {
+  expect run.endings[0].stop == :stuck and not run.is_converged()
+  expect_refused(run, :stuck)
+  expect_rules(run)
+}
+
+pub fn live_ones_share_a_number(run: Drawn) -> Bool {
+  Settings { dimensions, population, .. } = run.endings[0].settings
+  live = run.draws.last_items(population)
+  List
+    .filled_by(dimensions, axis => Set.of(live.map(draw => draw.parameters[axis].bits())))
+    .any(different => different.size == 1)
 }
 
 pub fn expect_same(one: Drawn, other: Drawn) {

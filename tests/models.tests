@@ -125,3 +125,63 @@ pub fn stopped_by(stop: Stop, seed: Int = 1) -> Run<F64> {
   expect run.endings[0].stop == stop
   run
 }
+
+// A tail has an exponential prior, and data with this mean. A needle has this deviation.
+pub type Peak = tail(F64) | mirrored_tail(F64) | needle(F64)
+
+pub fn Peak.score(self, x: F64) -> F64 {
+  match self {
+    :tail(mean) => log_normal(-(1.0 - x).ln(), mean, 1.0)
+    :mirrored_tail(mean) => log_normal(-x.ln(), mean, 1.0)
+    :needle(deviation) => log_normal(x, 0.5, deviation)
+  }
+}
+
+// The peak is along one axis, and the others have a bell unless they're ignored.
+pub data Landscape { peak: Peak, axis: Size = 0, ignores_others: Bool = false }
+
+pub fn Landscape.score(self, at: [F64]) -> F64 {
+  others = if @ignores_others { 0.0 } else { Model.bell.score(at[..@axis] + at[@axis + 1..]) }
+  @peak.score(at[@axis]) + others
+}
+
+pub fn Landscape.run(self, settings: Settings) -> Drawn {
+  nested.sample(settings, numbers, at => @score(at))
+}
+
+pub fn Landscape.carry_on(self, run: Drawn, tolerance: F64) -> Drawn {
+  nested.carry_on(run, numbers, at => @score(at), tolerance)
+}
+
+pub const plane = Settings { dimensions: 2, seed: 1 }
+pub const far_tail = Landscape { peak: :tail(50.0) }
+
+// A run converges on it at the default tolerance, and gets stuck at a tighter one.
+pub const fine_needle = Landscape { peak: :needle(1e-15) }
+
+// The widths and means run from well within an F64's reach to well beyond it.
+pub data Trial {
+  is_needle: Bool,
+  depth: u8,
+  others: UpTo3,
+  axis: UpTo3,
+  ignores_others: Bool,
+  extra_points: UpTo3,
+  seed: Int,
+}
+
+pub fn Trial.landscape(self) -> Landscape {
+  depth = 24.0 + F64(@depth % 32)
+  peak: Peak = if @is_needle { :needle((-depth).exp()) } else { :tail(depth) }
+  Landscape { peak, axis: @axis % (@others + 1), ignores_others: @ignores_others }
+}
+
+pub fn Trial.settings(self, tightening: UpTo3) -> Settings {
+  Settings {
+    dimensions: @others + 1,
+    seed: @seed,
+    population: 2 + 3 * @extra_points,
+    tolerance: [1e300, 1.0, 0.01, 1e-30][tightening],
+    sweeps: 1,
+  }
+}

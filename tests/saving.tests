@@ -1,3 +1,5 @@
+// The saved text, and reading it back. What `carry_on` then does is in carry_on.tests, and texts
+// that are made by hand are in forged.tests.
 import nested { Settings, Stop }
 import ./checks { evidence, expect_same, reloaded }
 import ./models { Model, five_dimensions, numbers, stopped_by }
@@ -5,19 +7,6 @@ import ./models { Model, five_dimensions, numbers, stopped_by }
 test "a run reads back the same, whatever its reason for stopping" {
   run = stopped_by(each(Stop.all))
   expect nested.load(nested.save(run), uniforms => uniforms[0]) == run
-}
-
-test "a run that never got going reads back, and stays as it is when it's carried on" {
-  (model, dimensions, stop) =
-    each((Model.flat, 0, Stop.plateau), (:flat, 1, :flat_start), (:nowhere, 2, :no_fit))
-
-  run = reloaded(model.run(Settings { dimensions, seed: 1 }))
-  if stop == :no_fit {
-    expect run.log_evidence == nested.impossible and run.error == F64.infinity()
-  }
-
-  ending = model.carry_on(run, 1e-6).endings[0]
-  expect ending.settings.tolerance == 1e-6 and ending.stop == stop and ending.calls == 500
 }
 
 test "runs that were read back can be merged, and so can their merge" {
@@ -98,4 +87,23 @@ test "a line break at the end does no harm, and an unknown version is refused as
     text.replace("nested-run 1 ", "nested-run 2 "),
     numbers,
   ) fails :unknown_version(2)
+}
+
+// This was saved in the middle of a search. If the test fails, people's files no longer give the
+// runs that they did, so the format needs a new version.
+const version_1: Text = [
+  "nested-run 1 oQQOExo8/5624YZIBmk3bD86Xqt76ewCGDwE4nsUrkfheoQ/AQEYPISiDUIR89xD+WQf89uPMhFJUzg",
+  "fOYoOYiSnw2AfX40O1rtiTxkf8ME6s2mAX1vxGBzi+KHtVX7mP8nmyLJqp+A/SAXB6hJf4j+omfAehwvZP2ZEUxxJT+Y",
+  "/0P43iZFgwj8Q9Y3vBDCyP3rsEXNTZdg/tlSHcZun4T9EDnspotftP2CnUsFx3+0/fvkldPj53D/Ew5hgUgjjP01OutD",
+  "ut+c/DLJKdtuy6j8s+XIJT8bTPzPsEICOvdw/KI7ptRo67j8akjB2yM7lPyBXZ6Svrew/9NWE1FyE6z8XH9HqETLsP7G",
+  "bpeBkpOc/DXhCFmO+6z+gMymcq77tP/oUvCCUheo/4rjjhDMT6T8L0fXwZPPvP/EOAAAAAAAAEEAAAAAAAAAIQAAAAAA",
+  "AAPD/AAAAAAAA8P+VLvwRwYcUQLkh9wS7iBBAAAAAAAAAEEAOI5Y7KCMQQJL+iSMQlBBAsbdZwYJiFEA6WIRxZ5AYQM4",
+  "blS+ZRBRArUI2kSGiGEDuhutqOcsYQPEDAAAAAAAA8P+w8CYKD1MUQBiGLCxbVRhAwOP/ 524d40d2",
+].join("")
+
+test "a text that was saved in version 1 still reads back and carries on" {
+  settings = Settings { dimensions: 2, seed: 1, population: 4, sweeps: 1 }
+  run = nested.load(version_1, numbers)
+  expect_same(run, Model.mesa.run(Settings { ..settings, max_calls: 60 }))
+  expect_same(Model.mesa.carry_on(run), Model.mesa.run(settings))
 }
