@@ -236,14 +236,14 @@ The proofs of `sample` and `carry_on` are in core/run.stet, and see the model as
 The ranges of the settings are checked at run time, wherever the compiler can't prove that a caller keeps to them.
 
 ## What's only tested
-- All the float arithmetic: how a layer's count and population become a volume, and then the evidence, the error, the weights and the estimate of what remains. So is that none of them is NaN. tests/replay.tests works each out again for runs with every kind of stop, with a plain list. test/calibration.stet runs eight models with known evidence 100 times each, and checks for bias and that the errors match the scatter.
+- All the float arithmetic: how a layer's count and population become a volume, and then the evidence, the error, the weights and the estimate of what remains. So is that none of them is NaN. tests/plain_run.tests works each out again for runs with every kind of stop, with a plain list. test/calibration.stet runs eight models with known evidence 100 times each, and checks for bias and that the errors match the scatter.
 - That each draw's score is the very one that `score` gave for its parameters, however low, and that `BadScore` says where the score was.
 - That slice sampling spreads its points evenly, that `sweeps` sets the length of a walk, and that runs end.
 - That a run gets stuck on a peak that's out of reach, and not on one that's just within it. tests/unreachable.tests tries tails and needles of both kinds.
 - That a seed repeats its run, and that runs with different seeds share no points.
-- That a run in pieces is the run that one go makes, and that a saved run reads back exactly. tests/resuming.tests compares them to the bit, for generated models, limits and tolerances.
-- That a merge of a folder is, to the bit, the merge of its latest saves, and that adding earlier ones changes nothing. tests/folder.tests compares generated folders with a pick by hand.
-- That `merge_each` gives the same merge or refusal as `merge`, and so loses no point. tests/folder.tests compares them on generated folders, and on every short list of some awkward runs. test/folder_memory.stet checks its memory.
+- That a run in pieces is the run that one go makes, and that a saved run reads back exactly. tests/carry_on.tests compares them to the bit, for generated models, limits and tolerances.
+- That a merge of a folder is, to the bit, the merge of its latest saves, and that adding earlier ones changes nothing. tests/later_saves.tests compares generated folders with a pick by hand.
+- That `merge_each` gives the same merge or refusal as `merge`, and so loses no point. tests/later_saves.tests compares them on generated folders, and on every short list of some awkward runs. test/folder_memory.stet checks its memory.
 - That the program which merges a folder gives the merge of its real saves. demo/folder.tests runs it while jobs save and are killed, on a simulated disk.
 - That text is refused if it's cut short or has a character changed, and with which reason.
 - That no text makes `carry_on` panic. It rebuilds the population from the run's points, and checks on every call that they lead to the run's ending. tests/forged.tests carries on texts that were edited under a right checksum.

@@ -3,7 +3,8 @@
 import nested { BadScore, CarryOnError, Settings, Stop }
 import ./checks { evidence, expect_same, expect_stuck, live_ones_share_a_number, reloaded }
 import ./models {
-  Drawn, Model, Trial, UpTo3, far_tail, fine_needle, five_dimensions, fixed, numbers, plane,
+  Diverged, Drawn, Model, Trial, UpTo3, far_tail, fine_needle, five_dimensions, fixed, numbers,
+  plane,
 }
 
 test "a run that was out of calls goes on from the very next call" {
@@ -119,14 +120,6 @@ test "a merge of one run is carried on as that run" {
   run = Model.bell.run(cut_at_300)
   expect_same(Model.bell.carry_on(nested.merge([run])), Model.bell.carry_on(run))
 }
-
-test "a run that's carried on takes the place of its earlier self in a merge" {
-  run = Model.bell.run(cut_at_300)
-  further = Model.bell.carry_on(run)
-  expect_same(nested.merge([run, further]), further)
-}
-
-type Diverged {}
 
 fn diverge(_at: List<F64>) -> F64 { fail Diverged {} }
 

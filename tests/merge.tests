@@ -1,8 +1,7 @@
+// Pooling runs that have different seeds. Lists that have a seed twice are in later_saves.tests.
 import nested { MergeError, Run, Score, Settings }
 import ./checks { expect_evidence, expect_rules }
-import ./models { UpTo8, hump, on_unit_line, small, staircase }
-
-fn hump_run(seed: Int) -> Run<F64> { on_unit_line(small(1, seed), hump) }
+import ./models { UpTo8, hump, hump_run, on_unit_line, small, staircase }
 
 test "four runs merge into one with four times the population and half the error" {
   runs = List.filled_by(4, hump_run)
@@ -44,12 +43,11 @@ test "runs that found no fit still count against the evidence" {
   expect_evidence(merged, 0.05.ln())
 }
 
-test "no run is counted twice, and runs that aren't of one model are refused" {
-  (one, two) = (hump_run(1), hump_run(2))
+test "an empty list is refused, and so are runs that aren't of one model" {
   expect nested.merge(List<Run<F64>>()) fails :no_runs
-  expect nested.merge([one, two, one]) == nested.merge([one, two])
-  expect nested.merge([nested.merge([one, two]), two]) fails :same_seed(2)
-  expect nested.merge([one, on_unit_line(small(2, seed: 3), hump)]) fails :different_dimensions
+
+  other_model = on_unit_line(small(2, seed: 3), hump)
+  expect nested.merge([hump_run(1), other_model]) fails :different_dimensions
 }
 
 expect "{MergeError.no_runs}" == "there are no runs to merge"

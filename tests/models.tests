@@ -69,6 +69,9 @@ pub fn Model.carry_on(self, run: Drawn, tolerance: F64 = 0.01, max_calls: Size? 
   further
 }
 
+// A model can fail with this.
+pub data Diverged {}
+
 // Samples a model with one parameter, which is uniform from 0 to 1.
 pub fn on_unit_line(settings: Settings, score: fn(F64) -> F64) -> Run<F64> {
   nested.sample(settings, uniforms => uniforms[0], score)
@@ -76,6 +79,8 @@ pub fn on_unit_line(settings: Settings, score: fn(F64) -> F64) -> Run<F64> {
 
 // Its evidence is 1.
 pub fn hump(x: F64) -> F64 { log_normal(x, 0.4, 0.02) }
+
+pub fn hump_run(seed: Int) -> Run<F64> { on_unit_line(small(1, seed), hump) }
 
 // The line from 0 to 1 is cut into equal steps, which have these scores.
 pub fn staircase(levels: [F64], x: F64) -> F64 {

@@ -1,4 +1,5 @@
-import nested { BadScore, Settings }
+// When a run stops, and the reason that it gives. Peaks out of reach are in unreachable.tests.
+import nested { Settings }
 import ./checks { expect_compared, expect_evidence, expect_refused, expect_rules }
 import ./models { Model, UpTo12, hump, on_unit_line, small, staircase }
 
@@ -131,57 +132,6 @@ test "a model that samples another has a limit of its own" {
   )
 
   expect run.endings[0].stop == :out_of_calls and run.endings[0].calls == 150 and calls == 150
-}
-
-test "prior is called for each score, and then once for each draw" {
-  var priors = 0, scores = 0
-  run = nested.sample(
-    small(1),
-    uniforms => {
-      priors += 1
-      expect uniforms.size == 1 and 0.0 < uniforms[0] < 1.0
-      uniforms[0]
-    },
-    x => {
-      scores += 1
-      hump(x)
-    },
-  )
-
-  expect run.is_converged() and run.endings[0].calls == scores
-  expect priors == scores + run.draws.size
-}
-
-test "a score that isn't a number fails the run, and says where" {
-  bad = each(F64.nan(), F64.infinity())
-
-  // The first points are unlikely to find the narrower range, so a search does.
-  width = each(0.1, 1e-4)
-  _ = on_unit_line(small(1), x => if x.is_near(0.4, width) { bad } else { hump(x) }) catch e {
-    expect e.uniforms[0].is_near(0.4, width) and e.score.bits() == bad.bits()
-    return
-  }
-
-  expect false
-}
-
-expect "{BadScore { uniforms: [0.25], score: F64.nan() }}"
-  == "the score for the uniform numbers [0.25] is NaN"
-
-type Diverged {}
-type OffTable {}
-
-fn solve(x: F64) -> F64 {
-  if x < 0.5 { x } else { fail Diverged {} }
-}
-
-fn look_up(uniforms: [F64]) -> F64 {
-  if uniforms[0] < 0.5 { 0.0 } else { fail OffTable {} }
-}
-
-test "the model's own failures reach its caller" {
-  expect nested.sample(small(1), uniforms => uniforms[0], solve) fails Diverged {}
-  expect nested.sample(small(1), look_up, solve) fails OffTable {}
 }
 
 type Levels = List<F64> where 1 <= it.size <= 8

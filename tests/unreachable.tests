@@ -1,7 +1,7 @@
 // Peaks that are too narrow, or too far out in a tail, for the uniform numbers to reach.
 import nested { Settings }
-import ./checks { evidence, expect_same, expect_stuck, live_ones_share_a_number, reloaded }
-import ./models { Drawn, Landscape, Model, Peak, Trial, UpTo3, fine_needle, fixed, numbers, plane }
+import ./checks { evidence, expect_stuck, live_ones_share_a_number }
+import ./models { Drawn, Landscape, Model, Peak, Trial, UpTo3, numbers, plane }
 
 test "data too far out in a tail leaves a run stuck, in any number of dimensions" {
   set_time_limit(120s)
@@ -13,20 +13,6 @@ test "data too far out in a tail leaves a run stuck, in any number of dimensions
 
 test "a needle leaves a run stuck, whether or not the other parameter matters" {
   expect_stuck(Landscape { peak: :needle(1e-18), ignores_others: each(false, true) }.run(plane))
-}
-
-test "a later save that's stuck is used in place of one that converged" {
-  set_time_limit(120s)
-  converged = fine_needle.run(plane)
-  stuck = fine_needle.carry_on(reloaded(converged), 1e-6)
-  alone = nested.merge([converged, stuck])
-  expect_same(alone, stuck)
-  expect_stuck(alone)
-
-  merged = nested.merge([converged, stuck, fine_needle.run(Settings { ..plane, seed: 2 })])
-  reasons = "1 of 2 stopped because a search for a better point couldn't move, 1 of 2 converged"
-  expect "{merged}" == "log evidence -0.07 ± 0.19, {reasons}" and merged.draws.size == 42_861
-  expect nested.compare(merged, fixed()) succeeds
 }
 
 // A save ends with a checksum of every point that its run made.

@@ -1,7 +1,6 @@
 // Watches a run from outside, and works out all that it reports again, with a plain list and with
 // no logarithms. The claims share the tally's arithmetic with the code, and this shares nothing.
 import nested { Draw, Run, Settings, Stop }
-import ./checks { evidence }
 import ./models { UpTo8 }
 
 type Terrain = cone | cut_cone | rings | pinpoint | tilted_pole | level | nowhere
@@ -106,7 +105,7 @@ fn PlainRun.reason(self, settings: Settings, places: [List<F64>]) -> Stop? {
 
 fn is_close(a: F64, b: F64) -> Bool { a == b or (a - b).abs() <= 1e-9 * min(a.abs(), b.abs()) }
 
-fn replay(settings: Settings, terrain: Terrain) -> Stop {
+fn check_plainly(settings: Settings, terrain: Terrain) -> Stop {
   (run, made) = watch(settings, terrain)
   var plain = PlainRun {}, reason: Stop? = none
   for at, draw in made {
@@ -153,7 +152,7 @@ fn expect_same_weighing(run: Run<List<F64>>, plain: PlainRun) {
   }
 }
 
-test "a plain replay agrees with a run, at each kind of stop" {
+test "a plain run agrees with a real one, at each kind of stop" {
   cases: List<(Terrain, Size?, Stop)> = [
     (:cone, none, :converged),
     (:cut_cone, none, :converged),
@@ -170,10 +169,10 @@ test "a plain replay agrees with a run, at each kind of stop" {
 
   (terrain, max_calls, stop) = cases[each(0..cases.size)]
   settings = Settings { dimensions: 2, seed: 1, population: 12, sweeps: 1, max_calls }
-  expect replay(settings, terrain) == stop
+  expect check_plainly(settings, terrain) == stop
 }
 
-test "a plain replay agrees with any small run" (
+test "a plain run agrees with any small run" (
   terrain: Terrain,
   seed: Int,
   extra: UpTo8,
@@ -183,5 +182,8 @@ test "a plain replay agrees with any small run" (
   population = 2 + extra
   max_calls = spare.map(calls => Size(population + calls))
   tolerance = if is_loose { 2.0 } else { 0.05 }
-  _ = replay(Settings { dimensions: 2, seed, population, tolerance, sweeps: 1, max_calls }, terrain)
+  _ = check_plainly(
+    Settings { dimensions: 2, seed, population, tolerance, sweeps: 1, max_calls },
+    terrain,
+  )
 }

@@ -1,7 +1,16 @@
-// A merge of a folder of saves uses each seed's latest.
+// Merging a list that has a seed twice, with `merge` or `merge_each`: it uses that seed's latest
+// save, or is refused.
 import nested { Settings }
-import ./checks { evidence, expect_same, reloaded }
-import ./models { Drawn, Model, UpTo2, five_dimensions, numbers }
+import ./checks { evidence, expect_same, expect_stuck, reloaded }
+import ./models {
+  Drawn, Model, UpTo2, fine_needle, five_dimensions, fixed, hump_run, numbers, plane,
+}
+
+test "no run is counted twice" {
+  (one, two) = (hump_run(1), hump_run(2))
+  expect nested.merge([one, two, one]) == nested.merge([one, two])
+  expect nested.merge([nested.merge([one, two]), two]) fails :same_seed(2)
+}
 
 // Returns one run as it was at 100,000 calls, at 200,000 and at its end.
 fn three_saves() -> (Drawn, Drawn, Drawn) {
@@ -73,6 +82,20 @@ test "a later save that's out of calls is used in place of one that converged" {
   expect nested.compare(merged, converged) fails nested.Unfinished { stop: :out_of_calls }
 }
 
+test "a later save that's stuck is used in place of one that converged" {
+  set_time_limit(120s)
+  converged = fine_needle.run(plane)
+  stuck = fine_needle.carry_on(reloaded(converged), 1e-6)
+  alone = nested.merge([converged, stuck])
+  expect_same(alone, stuck)
+  expect_stuck(alone)
+
+  merged = nested.merge([converged, stuck, fine_needle.run(Settings { ..plane, seed: 2 })])
+  reasons = "1 of 2 stopped because a search for a better point couldn't move, 1 of 2 converged"
+  expect "{merged}" == "log evidence -0.07 ± 0.19, {reasons}" and merged.draws.size == 42_861
+  expect nested.compare(merged, fixed()) succeeds
+}
+
 test "between saves with equal calls, the tightest tolerance is used" {
   loose = Model.stairs.run(Settings { dimensions: 1, seed: 1, tolerance: 20.0 })
   tight = Model.stairs.carry_on(loose, 0.01)
@@ -96,6 +119,12 @@ test "a seed that's inside a larger merge, and different dimensions, are still r
 }
 
 const ten_points = Settings { dimensions: 2, seed: 7, population: 10 }
+
+test "a run that's carried on takes the place of its earlier self in a merge" {
+  run = Model.bell.run(Settings { ..ten_points, max_calls: 300 })
+  further = Model.bell.carry_on(run)
+  expect_same(nested.merge([run, further]), further)
+}
 
 test "between saves with equal calls and tolerances, the first is used" {
   free = Model.bell.run(ten_points)
@@ -140,7 +169,7 @@ data SavePlan {
   is_merged: Bool,
 }
 
-type Folder = List<SavePlan> where 1 <= it.size <= 8
+type SavePlans = List<SavePlan> where 1 <= it.size <= 8
 
 fn SavePlan.make(self, model: Model, dimensions: Size) -> Drawn {
   var run = model.run(Settings {
@@ -172,10 +201,10 @@ fn picked_by_hand(runs: [Drawn]) -> List<Drawn> {
   picked.sorted().map(at => runs[at])
 }
 
-test "any folder merges as its latest saves do, whatever larger merge is beside them" (
+test "any saves merge as the latest ones do, whatever larger merge is beside them" (
   model: Model,
   dimensions: UpTo2,
-  folder: Folder,
+  plans: SavePlans,
   has_merge: Bool,
 ) {
   var beside = List<Drawn>()
@@ -185,19 +214,19 @@ test "any folder merges as its latest saves do, whatever larger merge is beside 
     })))
   }
 
-  runs = folder.map(save => save.make(model, dimensions))
+  runs = plans.map(plan => plan.make(model, dimensions))
   expect_same(nested.merge(beside + runs), nested.merge(beside + picked_by_hand(runs)))
 }
 
 test "a save with fewer calls changes nothing, wherever it's added" (
   model: Model,
   dimensions: UpTo2,
-  folder: Folder,
+  plans: SavePlans,
   which: u8,
   cut: u8,
   tightening: UpTo2,
 ) {
-  runs = folder.map(save => save.make(model, dimensions))
+  runs = plans.map(plan => plan.make(model, dimensions))
   ending = runs[which % runs.size].endings[0]
   spare = ending.calls - ending.settings.population
   if spare == 0 { return }
@@ -261,12 +290,12 @@ fn expect_same_one_by_one(runs: [Drawn]) {
   expect_same(nested.merge_each(runs, run => run), merged)
 }
 
-test "any folder merges the same when its saves are read one by one" (
+test "any saves merge the same when they're read one by one" (
   model: Model,
   dimensions: UpTo2,
-  folder: Folder,
+  plans: SavePlans,
 ) {
-  expect_same_one_by_one(folder.map(save => save.make(model, dimensions)))
+  expect_same_one_by_one(plans.map(plan => plan.make(model, dimensions)))
 }
 
 test "saves that are read one by one are merged or refused as a list is, whatever is among them" {
