@@ -1,7 +1,24 @@
 # nested
-A Stet package that estimates how well a whole model explains data, by nested sampling. You supply a mapping from uniform numbers to parameters (the prior) and a function that scores their fit (the log likelihood). You get back the evidence, which is the fit averaged over the prior, with its error, weighted parameter draws, and the reason that the run stopped.
+This Stet package tells you which of two models explains your data better, while allowing for how much freedom each one has. A model with more parameters can nearly always fit more closely, so comparing best fits isn't fair. The package estimates each model's *evidence* instead, which is its fit averaged over all the values that its parameters might have. It also gives you weighted draws of those parameters.
 
-Add it with `stet add PATH/TO/THIS/FOLDER science/nested`. This program asks whether a coin that gave 30 heads and 10 tails is bent.
+It works by nested sampling. It keeps a population of random *live points*, and again and again it retires the worst one and searches for a better one to replace it. The retired points add up to the evidence.
+
+Start with [Comparing two models](#comparing-two-models). Before you rely on an answer, read [What can go wrong](#what-can-go-wrong) and [What's proved](#whats-proved).
+
+## Comparing two models
+Make a project, and add this package to it.
+
+```sh
+stet new study tool empty
+cd study
+stet add PATH/TO/THIS/FOLDER science/nested
+```
+
+You describe a model with two functions.
+- The **prior** maps uniform random numbers, each strictly between 0 and 1, to the model's parameters. Those can be of any type.
+- The **score** says how well some parameters fit the data, as the natural log of their likelihood.
+
+Then you call `sample` once for each model, with different seeds, and give the two runs to `compare`. This program asks whether a coin that gave 30 heads and 10 tails is bent. Save it as src/main.stet.
 
 ```stet
 import science/nested { Settings }
@@ -18,64 +35,83 @@ fn main() {
   Console.print("odds of {odds.to_fixed(0)} to 1, heads {bent.mean(heads => heads).to_fixed(2)}")
 }
 ```
-```
+```console
+$ stet run
 bent: log evidence -24.31 ± 0.05, converged
 odds of 30 to 1, heads 0.74
 ```
 
-demo/main.stet is a longer example, with records as parameters and merged runs. Run it with `stet run demo/main.stet`.
+The first line gives the natural log of the bent coin's evidence, its error, and the reason that the run stopped. The second says that the data favor a bent coin by 30 to 1, and that its chance of heads is about 0.74. A `log_bayes_factor` above 0 favors the first model, and one below 0 favors the second.
+
+demo/main.stet is a longer example, with records as parameters and merged runs. Run it from this package's folder with `stet run demo/main.stet`.
 
 ## Calls
 | Call | What it does |
 |-|-|
-| `sample(settings, prior, score)` | Makes a `Run`. The parameters can be of any type. |
-| `merge(runs)` | Pools runs of one model into a `Run` with a smaller error. Of several saves of one run, it uses the latest (see below). It refuses any other seed that comes twice, and runs with different dimensions. It can't tell that runs with different seeds are of different models. |
-| `merge_each(sources, read_run)` | Gives the same as `merge(sources.map(read_run))`, but only needs memory for about the runs that it uses. The sources can be of any type, such as file names. |
-| `compare(first, second)` | Returns the `log_bayes_factor` and its `error`. It fails with `Unfinished` unless each side got to the top (see below). The error supposes that the two sides have different seeds. |
-| `save(run)` | Turns a run or a merge into one line of text. |
-| `load(text, prior)` | Reads it back, the same to the last bit, without scoring the model. |
-| `carry_on(run, prior, score, tolerance, max_calls)` | Returns the run that `sample` would have made with that `tolerance` and `max_calls`, and repeats no call of `score`. Leave `max_calls` out for no limit. |
-| `run.log_evidence`, `run.error` | The natural log of the evidence, and its standard deviation. |
-| `run.draws` | Every point from worst to best, with its `parameters`, `score`, `weight`, and the `threshold` that it had to beat. |
-| `run.mean(quantity)`, `run.effective_draws()` | A posterior mean, and how many equal draws the weighted ones are worth. |
-| `run.layers` | The draws grouped by score, with the population and the volume at each. |
-| `run.is_converged()`, `run.endings` | Whether every run in it converged, and each one's `stop`, `best` score, `remaining`, `calls` and `settings`. |
+| `sample(settings, prior, score)` | It runs a model, and returns a `Run`. |
+| `compare(first, second)` | It returns the `log_bayes_factor` of two runs, and its `error`. The error supposes that they have different seeds. |
+| `merge(runs)` | It pools runs of one model into a `Run` with a smaller error. |
+| `merge_each(sources, read_run)` | It gives the same as `merge(sources.map(read_run))`, but only needs memory for about the runs that it uses. The sources can be of any type, such as file names. |
+| `save(run)` | It turns a run or a merge into one line of text. |
+| `load(text, prior)` | It reads that text back, the same to the last bit, without scoring the model. |
+| `carry_on(run, prior, score, tolerance, max_calls)` | It returns the run that `sample` would have made with that `tolerance` and `max_calls`, and repeats no call of `score`. |
 
-`prior` gets numbers that are strictly between 0 and 1. `score` may return `nested.impossible` (negative infinity) to rule parameters out, but NaN or positive infinity fails the run with `BadScore`. Both must give the same answer for the same input. Either may fail, and that failure ends the run.
+| Part of a run | What it is |
+|-|-|
+| `run.log_evidence`, `run.error` | These are the natural log of the evidence, and its standard deviation. |
+| `run.draws` | These are all the points from worst to best. Each has its `parameters`, `score`, `weight`, and the `threshold` that it had to beat. |
+| `run.mean(quantity)` | This is the posterior mean of some function of the parameters. |
+| `run.effective_draws()` | This is how many equal draws the weighted ones are worth. |
+| `run.layers` | These are the draws grouped by score, with the population and the volume at each. |
+| `run.is_converged()` | This says whether the run converged, or in a merge whether they all did. |
+| `run.endings` | There's one for each run in it, with its `stop`, `best` score, `remaining`, `calls` and `settings`. |
 
+`score` may return `nested.impossible` (negative infinity) to rule parameters out, but NaN or positive infinity fails the run with `BadScore`. Both `prior` and `score` must give the same answer for the same input. Either may fail, and that failure ends the run.
+
+## Settings
 | Setting | Default | Meaning |
 |-|-|-|
-| `dimensions` | | How many uniform numbers `prior` takes. |
+| `dimensions` | | This is how many uniform numbers `prior` takes. It's 0 for a model with nothing to fit. |
 | `seed` | | The same seed repeats a run. |
-| `population` | 500 | How many points are live, at least 2. Four times as many halve the error. The error is only promised for 10 or more: with fewer, a run can state one that's far too small. |
-| `tolerance` | 0.01 | The remaining evidence that's small enough, as a multiple of the evidence so far. It's above 0. |
-| `sweeps` | 3, or enough for 48 moves | How far each replacement walks, at least 1. A sweep is two slice moves for each dimension. |
-| `max_calls` | no limit | The most times that `score` is called, at least `population`. |
+| `population` | 500 | This is how many points are live, and is at least 2. Four times as many halve the error, which is only promised for 10 or more. |
+| `tolerance` | 0.01 | A run has converged once the evidence that may remain is less than this multiple of the evidence so far. It's above 0. |
+| `sweeps` | 3, or enough for 48 moves | This is how far each search walks, and is at least 1. A sweep is two slice moves for each dimension. |
+| `max_calls` | no limit | This is the most times that `score` is called, and is at least `population`. |
 
 A setting outside its range is a mistake in the calling program, which won't compile or else panics.
 
 ## Why a run stops
+A run estimates the evidence that may remain by supposing that all the volume that's left fits as well as its best live point. Its `remaining` is that estimate, as a multiple of the evidence so far. However it stops, the points that are still live are added to the evidence and the draws.
+
 | `stop` | Meaning |
 |-|-|
-| `:converged` | The best live fit, over all the volume that's left, would add less than `tolerance`. |
-| `:plateau` | All the live points tie, after some have retired or with 0 dimensions. The evidence is right if that's the top. But it may still be a flat floor around a small peak, and `compare` can't tell, so if in doubt use a larger population. |
+| `:converged` | `remaining` is below `tolerance`. |
+| `:plateau` | All the live points have the same score, though `remaining` isn't below `tolerance`. Some points have retired, or there are 0 dimensions. The evidence is right if that score is the top. |
 | `:flat_start` | There's at least one dimension, and all the first points tied at a score that isn't impossible. They may all have missed a small region that fits better, so use a larger population. If the score really ignores the parameters, use `dimensions: 0`. |
 | `:no_fit` | All the first points were impossible. The log evidence is negative infinity, and every weight is 0. |
 | `:stuck` | A search couldn't leave its starting point, or all the live points have the very same uniform number in some dimension. Both happen when a peak is narrower than an F64 can resolve, or too far out in the prior's tail. |
-| `:out_of_calls` | It reached `max_calls`. |
+| `:out_of_calls` | The run reached `max_calls`. |
 
-At any stop, the points that are still live are added to the evidence and the draws.
+`:stuck` has one message for both its causes, which is "stopped because a search for a better point couldn't move". A run whose live points share a number is stuck whatever its `tolerance`, and never converges or reaches a plateau.
 
-A run never converges or reaches a plateau while all its live points have the very same uniform number in some dimension. It stops as stuck, whatever its `tolerance`. That may not catch every peak that's too narrow, so one may still pass for a flat top or converge on a wrong evidence.
+## When `compare` refuses
+A run has *finished* if it converged or reached a plateau. Any other run, even a flat start, counts as *cut short*, and may have missed nearly all the evidence. So `compare` fails with `Unfinished` unless each side has a run that finished.
 
-A mapping reaches much further into a tail near 0 than near 1, because F64s are much closer together there. For an exponential prior, `-ln(1 - u)` never gets past 36.7, so data at 50 leave the run stuck. Written as `-ln(u)`, the same prior gives the right evidence.
+A merge may also hold runs that were cut short. If one of those got higher than every finished run, the merge is refused, unless the highest finished run converged and the evidence above its best score is estimated at less than its `tolerance`. A refusal gives the reason of the run that got highest.
 
-A run has finished if it converged or reached a plateau, and `compare` needs one that has on each side. A flat start hasn't, and counts as a run that was cut short. A merge may also hold runs that haven't finished. If one of those got higher than every finished run, the merge is refused, unless the highest finished run converged and the evidence above its best score is estimated at less than its `tolerance`. So a run that was cut short just after it reached a hidden peak can pass, and the evidence then leaves that peak out. Nothing can tell its best point from a lucky one.
+## What can go wrong
+The stated error covers the randomness in how the volume shrinks. It doesn't cover the cases below, and in these a run can finish and be compared with a wrong evidence.
 
-The error covers the randomness in how the volume shrinks. It can't cover a peak that no point found, a run that was cut short, or walks too short to forget where they began. For a model with thin curved ridges or several peaks, see whether the answer holds with more `sweeps` and a larger `population`. With four thin curved ridges in 8 dimensions, runs at the default `sweeps` scattered 2.5 times as far as their errors said, and 1.4 times with `sweeps: 30`.
+- **A run can miss a small peak, and still converge.** On a model with a narrow spike, 6 of 12 seeds converged near 0 ± 0.13, where the log evidence is 4.62. The merge of all twelve gave 4.48 ± 0.09. So try several seeds, or a larger `population`.
+- **A plateau may only be a floor around a small peak,** and `compare` can't tell. One model scored -1e30 outside a small box, and was impossible along one edge, which kept it from being a flat start. For 8 of 20 seeds it was accepted at -1e30 ± 0.01, where the log evidence is 0. If in doubt, use a larger `population`.
+- **A merge can leave out a peak that a run had only just reached when it was cut short.** Nothing can tell that run's best point from a lucky one, so `compare` may accept the merge. It accepted one at -0.01 ± 0.09, where the log evidence is 4.62.
+- **Thin curved ridges or several peaks need longer walks.** With four thin curved ridges in 8 dimensions, runs scattered 2.5 times as far as their errors said, and 1.4 times with `sweeps: 30`. With thinner ridges they scattered 7 times as far, and merging didn't help: 20 runs gave -0.98 ± 0.05, where the log evidence is 0. So see whether your answer holds with more `sweeps` and a larger `population`.
+- **A population below 10 can state an error that's far too small.** With a population of 2, one run converged at 2.56 ± 0.02, where the log evidence is 0.
+- **A peak can be out of an F64's reach.** The run is usually stuck, but one may still pass for a flat top or converge on a wrong evidence. A prior reaches much further into a tail near 0 than near 1, because F64s are much closer together there. For an exponential prior, `-ln(1 - u)` never gets past 36.7, so data at 50 leave the run stuck. Written as `-ln(u)`, the same prior gives the right evidence.
+- **Nothing can tell that two models have been mixed.** A saved run holds uniform numbers and scores, and nothing of the model. If you change `prior` or `score` before you call `load` or `carry_on`, the evidence is wrong. So is that of a merge of different models that have the same dimensions and different seeds.
 
 ## A long run in pieces
-This program saves its run after every 100,000 calls. If it's killed, run it again, and it goes on from the last save.
+This program saves its run after every 100,000 calls. If it's killed, run it again, and it goes on from the last save. Save it as src/main.stet.
 
 ```stet
 import io
@@ -111,13 +147,101 @@ fn main() {
   Console.print("{run}")
 }
 ```
+
+A Stet program may only use the files that package.stet allows. So add this line to that file, right under `limits src/main.stet`.
+
+```text
+  may edit run.txt
 ```
+```console
+$ stet run
 log evidence -10.43 ± 0.13, converged
 ```
 
-`max_calls` and `calls` count from the run's very beginning. A run that converged goes further if a tighter `tolerance` calls for it. A plateau, a flat start, a run with no fit and a stuck one come back with the new settings, and nothing is scored. You still have the old run afterward.
+A run keeps each draw's uniform numbers and score, so that it can be saved. That's 8 bytes a number in memory and 11 in the text, so 39,834 draws in 30 dimensions are saved in 13 MB.
 
-If your jobs save to a new file after every piece, read them all back and merge the lot. This program is demo/folder.stet.
+## Reading a run back
+`load` gives `prior` as many numbers as the text says. If the text might be another model's, have `prior` check how many there are, as the program above does. `load` fails if `prior` does, or with a `LoadError`.
+
+| `LoadError` | Meaning |
+|-|-|
+| `:not_a_run` | The text doesn't begin as a saved run does. |
+| `:unknown_version(n)` | It names a version of the format other than 1. |
+| `:damaged` | It has been cut short or changed. A line break at its end does no harm. |
+| `:inconsistent` | Its checksum is right, but what it holds isn't a run. That includes an old save of a run that finished or went on once its live points shared a uniform number. |
+
+## Carrying a run on
+`max_calls` and `calls` count from the run's very beginning, and leaving `max_calls` out means no limit. A run that converged goes further if a tighter `tolerance` calls for it. A plateau, a flat start, a run with no fit and a stuck one come back with the new settings, and nothing is scored. You still have the old run afterward.
+
+`carry_on` can fail as `sample` does. Before it scores anything, it also fails with the first of these that applies.
+
+| `CarryOnError` | Meaning |
+|-|-|
+| `:merged` | It's a merge of two or more runs. Carry each on, and merge them again. |
+| `:looser_tolerance(own)` | `tolerance` is above the run's own. |
+| `:too_few_calls(made)` | `max_calls` is below the calls that have been made. |
+
+## Merging runs
+Runs of one model with different seeds can be merged, whatever their populations, tolerances and reasons for stopping. They may be fresh, read back or merges themselves. The list may also have several saves of one run, in any order. These rules hold for both `merge` and `merge_each`.
+
+- When several single runs have one seed, the merge uses the latest and passes over the others. A merge of one run counts as that run.
+- The latest is the one that has made the most calls, whatever its reason for stopping. Between those with equal calls it's the one with the tightest `tolerance`, and then the first in the list. So if you carry on a run that converged, and it runs out of calls or gets stuck, that's the one that's used, and `compare` may refuse the merge.
+- The result is exactly the merge that you'd get by taking the others out of the list yourself, with its endings in that order. If only one run is left, it can be carried on.
+- A run is only passed over if the latest has all its points, as it does those of its earlier saves. If you use a seed again with another `population`, `sweeps` or model, it usually doesn't, and the list is refused. So when you try a larger population, give it a new seed.
+
+| `MergeError` | Meaning |
+|-|-|
+| `:no_runs` | The list is empty. |
+| `:different_dimensions` | The runs differ in dimensions. That includes any that would have been passed over. |
+| `:same_seed(seed)` | A run has a point that its seed's latest lacks, or a seed that comes twice is inside a merge of two or more runs. |
+
+## Saving jobs to a folder
+Several jobs can run one model at once, each with its own seed. This job saves to a new file after every piece, and names it by its seed and its calls, as in saves/1-100000.txt. The merge doesn't read anything into the names, so they only have to keep one job from overwriting another's files. Save it as src/main.stet.
+
+```stet
+import io
+import science/nested { Settings }
+
+const piece = 100_000
+
+fn prior(uniforms: [F64]) -> List<F64> { copy uniforms }
+
+fn score(parameters: List<F64>) -> F64 { parameters.sum(x => -0.5 * ((x - 0.5) / 0.03).powi(2)) }
+
+fn main() -> u8 {
+  seed = Env.args().first()?.to_int() else {
+    Log.line("give this job a seed of its own, such as 1")
+    return 2
+  }
+
+  io.make_folders("saves")
+  var run = nested.sample(Settings { dimensions: 2, seed, max_calls: piece }, prior, score)
+  loop {
+    ending = run.endings[0]
+    io.save("saves/{seed}-{ending.calls}.txt", nested.save(run))
+    if ending.stop != :out_of_calls { break }
+    run = nested.carry_on(run, prior, score, ending.settings.tolerance, ending.calls + piece)
+  }
+
+  Console.print("seed {seed}: {run}")
+  0
+}
+```
+
+Add this line to package.stet, right under `limits src/main.stet`. Then run the job with two seeds.
+
+```text
+  may edit saves
+```
+```console
+$ stet run -- 1
+seed 1: log evidence -5.31 ± 0.09, converged
+$ stet run -- 2
+seed 2: log evidence -5.07 ± 0.09, converged
+```
+
+## Merging the folder
+This second program reads all those saves back and merges them. Save it in the same project as src/merge/main.stet.
 
 ```stet
 import file_trees
@@ -150,33 +274,20 @@ fn main() {
 }
 ```
 
-- It passes over the unfinished files that `io.save` leaves, so it can run while jobs are saving or after they've been killed. Any other file that it can't read back fails the merge, and the failure names it.
-- `merge_each` reads one file at a time, and lets go of a save once it has a later one. So it needs memory for about the saves that it uses, however many earlier ones there are. The rest of this list holds for both it and `merge`.
-- When several runs have one seed, the merge uses the latest and passes over the others. They may be fresh or read back, and in any order.
-- The latest is the one that has made the most calls, whatever its reason for stopping. Between those with equal calls it's the one with the tightest `tolerance`, and then the first in the list. So if you carry on a run that converged and it runs out of calls, that's the one that's used, and `compare` may refuse the merge.
-- The result is exactly the merge that you'd get by taking the others out of the list yourself, with its endings in that order. If only one run is left, it can be carried on.
-- This is for single runs, and a merge of one run counts as that run. A seed that comes twice is refused with `:same_seed` if it's inside a merge of two or more runs.
-- A run is only passed over if the latest has all its points, as it does those of its earlier saves. If you use a seed again with another `population`, `sweeps` or model, it usually doesn't, and the list is refused with `:same_seed`.
-- An empty list is refused, and so are runs with different dimensions, even if they have one seed.
+It needs a block of its own, so add these lines at the end of package.stet.
 
-**Nothing can tell that `prior` or `score` has changed in between.** The text holds uniform numbers and scores, and nothing of the model. If you change either, `load` and `carry_on` give a run that mixes two models, and its evidence is wrong. `prior` gets as many numbers as the text says, so have it check that, as above, if the text might be another model's.
+```text
+limits src/merge/main.stet
+  may read saves
+```
+```console
+$ stet run src/merge
+log evidence -5.19 ± 0.07, 2 of 2 converged, from 10804 draws
+```
 
-`load` fails if `prior` does, or with a `LoadError`. `carry_on` fails as `sample` does, or with the first `CarryOnError` that applies, before anything is scored.
+It passes over the unfinished files that `io.save` leaves, so it can run while jobs are saving or after they've been killed. Any other file that it can't read back fails the merge, and the failure names it. So keep notes and other files out of the folder.
 
-| `LoadError` | Meaning |
-|-|-|
-| `:not_a_run` | The text doesn't begin as a saved run does. |
-| `:unknown_version(n)` | It names a version of the format other than 1. |
-| `:damaged` | It has been cut short or changed. A line break at its end does no harm. |
-| `:inconsistent` | Its checksum is right, but what it holds isn't a run. That includes an old save of a run that finished or went on once its live points shared a uniform number. |
-
-| `CarryOnError` | Meaning |
-|-|-|
-| `:merged` | It's a merge of two or more runs. Carry each on, and merge them again. |
-| `:looser_tolerance(own)` | `tolerance` is above the run's own. |
-| `:too_few_calls(made)` | `max_calls` is below the calls that have been made. |
-
-A run keeps each draw's uniform numbers and score for this. That's 8 bytes a number in memory and 11 in the text, so 39,834 draws in 30 dimensions are saved in 13 MB.
+`merge_each` reads one file at a time, and lets go of a save once it has a later one. So it needs memory for about the saves that it uses, however many earlier ones there are.
 
 ## What's proved
 These hold for any settings, and for a model that may answer anything or fail (proved.stet). They're about calls that return or fail, so they don't say that a run ends or never panics.
