@@ -3,7 +3,7 @@ This Stet package tells you which of two models explains your data better, while
 
 It works by nested sampling. It keeps a population of random *live points*, and again and again it retires the worst one and searches for a better one to replace it. The retired points add up to the evidence.
 
-Start with [Comparing two models](#comparing-two-models). Before you rely on an answer, read [What can go wrong](#what-can-go-wrong) and [What's proved](#whats-proved).
+Start with [Comparing two models](#comparing-two-models). Before you rely on an answer, read [What can go wrong](#what-can-go-wrong) and [What's proved and what's only tested](#whats-proved-and-whats-only-tested).
 
 ## Comparing two models
 Make a project, and add this package to it.
@@ -289,74 +289,100 @@ It passes over the unfinished files that `io.save` leaves, so it can run while j
 
 `merge_each` reads one file at a time, and lets go of a save once it has a later one. So it needs memory for about the saves that it uses, however many earlier ones there are.
 
-## What's proved
-These hold for any settings, and for a model that may answer anything or fail (proved.stet). They're about calls that return or fail, so they don't say that a run ends or never panics.
+## What's proved and what's only tested
+Stet's compiler can prove that a rule holds for every model and every setting. A test only shows that it held for the cases that were tried. In short, this package's bookkeeping is proved, and its arithmetic and statistics are only tested.
 
-The proofs cover the bookkeeping: which points are kept, how they're counted, and why a run stops or is refused. That the evidence, its error, the weights and the estimates of what remains come out right is only tested.
+**These are proved.**
+- Retired scores never decrease, and each replacement beats the threshold that was in force.
+- Points that tie retire together, and the number of points that were live at each score is counted correctly.
+- A run only says that it converged when its estimate of the remaining evidence is below your tolerance. Any other reason that a new run gives for stopping is true as well.
+- The sampler keeps to `max_calls`, and never passes over a bad score or a failure of your model.
+- `merge` never counts a seed twice. It keeps every draw of the runs that it uses, and only passes over a run if a later one has all its points.
+- `compare` refuses a side that has no run which finished.
+- No text can make `load` crash, unless your `prior` does or memory runs out.
 
-**In a run or a merge,** even one that was carried on, or read from a text made by hand
+**These are only tested.**
+- The evidence, its error, the weights and the estimate of what remains are worked out correctly. Eight models with known evidence are run 100 times each, to check that the answers aren't biased and that the errors match their scatter.
+- The searches spread their points evenly, and runs come to an end.
+- A saved run reads back exactly, damaged text is refused, and a run in pieces is the run that one go makes.
+- `merge_each` gives what `merge` does, and the program above merges a folder correctly while jobs save and are killed.
+
+Neither a proof nor a test can show that a run has found every peak of your model.
+
+The last two sections give the exact limits, for readers who want them.
+
+## The proofs in detail
+The proofs hold for any settings, and for a model that may answer anything or fail (proved.stet). They're about calls that return or fail. So they don't say that a run ends, or that it never panics. The ranges of the settings are checked at run time, wherever the compiler can't prove that a caller keeps to them.
+
+### Any run or merge
+These hold even for one that was carried on, or read from a text made by hand.
 - Every score is a number or `impossible`.
 - Retired scores never decrease, and each draw beats its threshold.
-- The layers cover the draws. There's one for each different score, and its `count` is the number of draws with that score, so a tie is never split.
-- A layer's `population` is the number of draws that were live at its score: those whose threshold is below it, and whose own score isn't.
+- There's one layer for each different score. Its `count` is the number of draws with that score, so a tie is never split.
+- A layer's `population` is the number of draws that were live at its score. Those are the ones whose threshold is below it, and whose own score isn't.
 
-**In `sample`**
-
-The proofs of `sample` and `carry_on` are in core/run.stet, and see the model as one function from uniform numbers to a score. It's only tested that nested.stet passes your call on unchanged, that this function is your `prior` and then your `score`, and that core/budget.stet, which counts the calls, is the only place that scores the model.
-- There's one draw for each point that it made, with that point's score and the threshold that was in force. That the draw has the point's parameters is only tested.
-- The population is full at every layer, until too few points are left to fill it. From there it's the number that are left.
-- However a run stops, `best` is the best score among its draws, and `remaining` is worked out from `best` and the draws that had retired.
-- The reason for stopping is true.
-
-  | `stop` | What's proved |
-  |-|-|
-  | `:converged` | The population was full, a point that fits had retired, and `remaining` is below `tolerance`. The live points don't all share a uniform number in any dimension. A run never goes on once its full population's estimate is below that. |
-  | `:plateau` | A full population tied, at a score that isn't impossible, and `remaining` isn't below `tolerance`. Some points had retired, or there are 0 dimensions. The live points don't all share a uniform number in any dimension. |
-  | `:flat_start` | There's at least one dimension, the draws are just the first population, and they tie at a score that isn't impossible. Every run whose first points tie like that, with at least one dimension, gives this reason. |
-  | `:no_fit` | The draws are just the first population, and all are impossible. |
-  | `:stuck` | A search came back with nothing, or a full population shared a uniform number in some dimension. That a search only does so when its walk couldn't move is only tested. |
-  | `:out_of_calls` | `calls` is `max_calls`, and the population wasn't full. |
+### `sample`
+The proofs of `sample` and `carry_on` are in core/run/, and see the model as one function from uniform numbers to a score. Three links in that chain are only tested: nested.stet passes your call on unchanged, that one function is your `prior` and then your `score`, and the model is only scored in core/budget.stet, which counts the calls.
+- There's one draw for each point that the run made, with that point's score and the threshold that was in force. It's only tested that the draw has the point's parameters.
+- The population is full at every layer, until too few points are left to fill it. From there on, it's the number that are left.
+- However a run stops, `best` is the best score among its draws, and `remaining` is worked out from `best` and the draws that had retired by then.
 - `calls` is the number of times that the model was scored, and even a run that fails has kept to `max_calls`. The uniform numbers that are scored are strictly between 0 and 1.
 - A run fails if the model fails or gives a score of NaN or positive infinity, and for no other reason.
+- The reason for stopping is true, as this table spells out.
 
-**In `carry_on`**
-- The new run's populations, `best`, `remaining` and reason for stopping are true of its draws, as for `sample`. A run that was already stuck makes no search, so for it the cause is a shared number if replaying its points finds one, and otherwise a search. That it keeps the old run's draws, and is the run that one go would make, is only tested.
+| `stop` | What's proved |
+|-|-|
+| `:converged` | The population was full, a point that fits had retired, and `remaining` is below `tolerance`. The live points don't all share a uniform number in any dimension. A run never goes on once its full population's estimate is below that. |
+| `:plateau` | A full population tied, at a score that isn't impossible, and `remaining` isn't below `tolerance`. Some points had retired, or there are 0 dimensions. The live points don't all share a uniform number in any dimension. |
+| `:flat_start` | There's at least one dimension, the draws are just the first population, and they tie at a score that isn't impossible. Every run whose first points tie like that, with at least one dimension, gives this reason. |
+| `:no_fit` | The draws are just the first population, and all are impossible. |
+| `:stuck` | Either a search came back with nothing, or a full population shared a uniform number in some dimension, and not both. It's only tested that a search comes back with nothing just when its walk couldn't move. |
+| `:out_of_calls` | `calls` is `max_calls`, and the population wasn't full. |
+
+### `carry_on`
+- What's proved above of a run's populations, `best`, `remaining` and reason for stopping also holds for the new run. It's only tested that it keeps the old run's draws, and is the run that one go would make.
+- A stuck run's `remaining` is exactly the estimate that goes with its cause. That's the one for a full population if its live points were found to share a number, and otherwise the one for a population that was being refilled.
+- That holds even for a run that was already stuck, since its points are gone through again and a shared number is found again. Its searches aren't made again, so the proof takes the old run's word that one came back with nothing. It's only tested, for both causes, that such a run's `remaining` is the very number that it had before.
 - A merge, a looser `tolerance` and too few `max_calls` are refused, in that order, and nothing is scored. Otherwise it fails just if the model fails or gives a bad score.
 - The new run has the old settings, with the given `tolerance` and `max_calls`.
-- Its `calls` are the old run's plus the times that the model was scored, and even if it fails they have kept to `max_calls`.
+- Its `calls` are the old run's plus the times that the model was scored. Even if it fails, they have kept to `max_calls`.
 - A plateau, a flat start, a run with no fit and a stuck one keep their reason, and nothing is scored.
 
-**In `load`**
+### `load`
 - No text makes it panic, unless your `prior` does. That leaves out running out of memory.
-- What it returns never has a seed twice, runs with different dimensions, or a run that finished with its live points sharing a uniform number. That it's the run that was saved, and that damaged text is refused, is only tested.
+- What it returns never has a seed twice, runs with different dimensions, or a run that finished with its live points sharing a uniform number. It's only tested that it's the run that was saved, and that damaged text is refused.
 
-**In `merge`**
-- A merge uses each seed's latest single run, by the rule above. It never passes over a merge of two or more runs, or any run in a list with no seed twice.
-- Adding a single run with another single run's seed, and fewer calls, never changes which runs are picked. But the list is refused if the added run has a point that the latest lacks. That a real earlier save never has one is only tested.
+### `merge`
+- A merge uses each seed's latest single run, by the rule in "Merging runs". It never passes over a merge of two or more runs, or any run in a list with no seed twice.
+- Adding a single run with another single run's seed, and fewer calls, never changes which runs are picked. But the list is refused if the added run has a point that the latest lacks. It's only tested that a real earlier save never has one.
 - It has the very same draws as the runs that it uses, apart from their weights, and keeps their endings in order. At each score, its population is the sum of theirs.
 - It never has a seed twice, and never succeeds if any of the runs that it's given differ in dimensions.
-- It only passes over a run if one that it uses has each of that run's points, with the same uniform numbers and score. That the points which a run keeps are those of its draws is only tested.
+- It only passes over a run if one that it uses has each of that run's points, with the same uniform numbers and score. It's only tested that the points which a run keeps are those of its draws.
 - It refuses a list only if it's empty, the dimensions differ, a seed that's inside a merge of two or more comes twice, or a seed's latest run doesn't begin with the points of its others. Which error it gives is only tested.
 - `is_converged` is true just when every run in it converged.
 
-**In `compare`**
-- It succeeds just when each side passes the rule in "Why a run stops". So runs that all finished are never refused, and a plateau doesn't count as the top if any draw in the merge beats it. That doesn't show that a run found the real top: one that missed a peak can pass.
-- It never accepts a side that has parameters to fit and whose draws all have one score. One draw with a lower score, even an impossible one, can be enough to let a flat floor pass.
+### `compare`
+- It succeeds just when each side passes the rule in "When `compare` refuses". So runs that all finished are never refused, and a plateau doesn't count as the top if any draw in the merge beats it. That doesn't show that a run found the real top, since one that missed a peak can pass.
+- It never accepts a side that has parameters to fit and whose draws all have one score. But one draw with a lower score, even an impossible one, can be enough to let a flat floor pass.
 - A refusal never gives `:converged` or `:plateau` as its reason, and `log_bayes_factor` is the first log evidence less the second.
 
-The ranges of the settings are checked at run time, wherever the compiler can't prove that a caller keeps to them.
+## The tests in detail
+Nothing in this table is proved.
 
-## What's only tested
-- All the float arithmetic: how a layer's count and population become a volume, and then the evidence, the error, the weights and the estimate of what remains. So is that none of them is NaN. tests/plain_run.tests works each out again for runs with every kind of stop, with a plain list. test/calibration.stet runs eight models with known evidence 100 times each, and checks for bias and that the errors match the scatter.
-- That each draw's score is the very one that `score` gave for its parameters, however low, and that `BadScore` says where the score was.
-- That slice sampling spreads its points evenly, that `sweeps` sets the length of a walk, and that runs end.
-- That a run gets stuck on a peak that's out of reach, and not on one that's just within it. tests/unreachable.tests tries tails and needles of both kinds.
-- That a seed repeats its run, and that runs with different seeds share no points.
-- That a run in pieces is the run that one go makes, and that a saved run reads back exactly. tests/carry_on.tests compares them to the bit, for generated models, limits and tolerances.
-- That a merge of a folder is, to the bit, the merge of its latest saves, and that adding earlier ones changes nothing. tests/later_saves.tests compares generated folders with a pick by hand.
-- That `merge_each` gives the same merge or refusal as `merge`, and so loses no point. tests/later_saves.tests compares them on generated folders, and on every short list of some awkward runs. test/folder_memory.stet checks its memory.
-- That the program which merges a folder gives the merge of its real saves. demo/folder.tests runs it while jobs save and are killed, on a simulated disk.
-- That text is refused if it's cut short or has a character changed, and with which reason.
-- That no text makes `carry_on` panic. It rebuilds the population from the run's points, and checks on every call that they lead to the run's ending. tests/forged.tests carries on texts that were edited under a right checksum.
-- `mean`, `effective_draws`, a comparison's error, that a refusal's reason is the highest run's, and the messages.
-- Size. test/size.stet runs a population of 100,000, models of 30 and 40 dimensions and a merge of 1,000 runs, and saves each and reads it back. It also merges a folder of 11,000 saves.
+| What's tested | Where and how |
+|-|-|
+| The arithmetic is right, and never gives NaN. It turns a layer's count and population into a volume, and then into the evidence, the error, the weights and the estimate of what remains. | tests/plain_run.tests works each out again with a plain list, for runs with every kind of stop. |
+| The evidence isn't biased, and the errors match the scatter. | test/calibration.stet runs eight models with known evidence 100 times each. |
+| Each draw has the very score that `score` gave for its parameters, however low, and `BadScore` says where a bad score was. | tests/sample.tests tries scores of every size. |
+| A seed repeats its run, runs with different seeds share no points, and `sweeps` sets the length of a walk. | tests/sample.tests tries each. |
+| Slice sampling spreads its points evenly, and runs end. | core/slice.tests counts where many walks end, and tests/stops.tests runs awkward models. |
+| A run gets stuck on a peak that's out of reach, and not on one that's just within it. | tests/unreachable.tests tries tails and needles of both kinds. |
+| A run in pieces is the run that one go makes, and a saved run reads back exactly. | tests/carry_on.tests compares them to the bit, for generated models, limits and tolerances. |
+| Text that's cut short or has a character changed is refused, with the right reason. | tests/saving.tests damages a save at every place, and core/envelope.tests checks the reasons. |
+| No text makes `carry_on` panic. It rebuilds the population from the run's points, and checks on every call that they lead to the run's ending. | tests/forged.tests carries on texts that were edited under a right checksum. |
+| A merge of many saves is, to the bit, the merge of the latest ones, and adding earlier ones changes nothing. | tests/later_saves.tests compares generated lists with a pick by hand. |
+| `merge_each` gives the same merge or refusal as `merge`, and so loses no point. It needs memory for about the saves that it uses. | tests/later_saves.tests compares the two on generated lists, and on every short list of some awkward runs. test/folder_memory.stet measures the memory. |
+| The program that merges a folder gives the merge of its real saves. | demo/folder.stet is that program, and demo/folder.tests runs it on a simulated disk while jobs save and are killed. |
+| `mean`, `effective_draws`, a comparison's error and the messages are right, and a refusal's reason is the highest run's. | tests/summaries.tests and tests/compare.tests have most of these. |
+| Large runs work, and can be saved and read back. | test/size.stet runs a population of 100,000, models of 30 and 40 dimensions and a merge of 1,000 runs. It also merges a list of 11,000 saves. |
+| The examples on this page print what they show. | test/readme.sh follows them in new projects. |
