@@ -191,9 +191,10 @@ pub fn explore_further<E>(
   proved require settings.max_calls is not some(most) or earlier.calls <= most
 
   claim if succeeds { is_explored(result.population, result.ending) }
-  claim if succeeds and earlier.stop != :stuck { says_if_stuck(result.ending.stop) } except [
-    score_at,
-  ]
+  claim if succeeds {
+    // A run that was already stuck doesn't make its last search again.
+    earlier.stop == :stuck or says_if_stuck(result.ending.stop)
+  } except [score_at]
 
   claim if succeeds {
     phase_of(result.population, settings) == phase_at(result.ending.stop)

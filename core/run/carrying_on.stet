@@ -61,10 +61,10 @@ pub fn carry_on<P: Owned, E>(
     (result.endings[0].stop == :flat_start) == rules.started_flat(result.draws, was.settings)
   }
 
-  claim if succeeds and was.stop != :stuck { says_if_stuck(result.endings[0].stop) } except [
-    prior,
-    score,
-  ]
+  claim if succeeds {
+    // A run that was already stuck doesn't make its last search again.
+    was.stop == :stuck or says_if_stuck(result.endings[0].stop)
+  } except [prior, score]
 
   // Calls count from the run's very beginning, and even if it fails they've kept to `max_calls`.
   claim if succeeds { result.endings[0].calls == was.calls + model_calls() } except [prior, score]
