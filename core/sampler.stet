@@ -245,10 +245,15 @@ pub fn replay(take journal: Journal, settings: Settings, stop: Stop, calls: Int)
 
   var population = Population.new(), reason: Stop? = none
   for at, score in journal.scores {
+    // Every layer so far retired from a full population.
     invariant population.was_refilled_to(settings.population)
+
+    // Nothing has retired unless the first points differed.
     invariant population.never_left_a_level_start()
     invariant (reason is none) == (population.live().size < settings.population)
     invariant (reason == :stuck) == a_number_was_shared()
+
+    // Any reason that has been found is a true one.
     invariant reason is not some(why) or bears_out(population, settings, why)
 
     threshold = population.threshold
